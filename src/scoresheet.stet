@@ -1,0 +1,133 @@
+// The entries that still stand, and the rules of rugby that say what may be added to them.
+// A time such as `now` is real time since the program started.
+import ./clock { MatchClock, Whistle }
+import ./setup { Method, Side }
+
+// There's no shirt number if the scorer didn't see one, or for a penalty try.
+pub data Scoring { side: Side, shirt: u32?, method: Method }
+
+pub type Event = whistle(Whistle) | score(Scoring)
+
+// `clock` is the match clock just after the event. For a conversion, `converts` is its try's
+// number.
+pub data Entry { number: Int, typed_at: Duration, clock: MatchClock, event: Event, converts: Int? }
+
+pub data Score { home: Int, away: Int }
+
+pub type Refusal =
+  | out_of_turn(Whistle, MatchClock)
+  | not_kicked_off
+  | no_try(Side)
+  | no_such_entry(Int)
+  | not_latest(Int)
+
+// A number is never used again, even after its entry is undone.
+pub type Scoresheet { pub readonly entries: List<Entry> = [], pub readonly last_number: Int = 0 }
+  claim @last_number >= 0 and every entry in @entries { 1 <= entry.number <= @last_number }
+  claim every i in 0..@entries.size {
+    every j in 0..i { @entries[j].number < @entries[i].number }
+  }
+
+  // Every conversion has an earlier try by the same team, which still stands.
+  claim every kick in @entries { (kick.converts is not none) == kick.event.is_conversion() }
+  claim every kick in @entries {
+    if kick.converts is some(number) and kick.event is :score(scoring) {
+      number < kick.number and any entry in @entries {
+        entry.number == number and entry.event.is_try_for(scoring.side)
+      }
+    }
+  }
+
+  // No try is converted twice.
+  claim every a in @entries {
+    every b in @entries {
+      if a.converts is not none and a.converts == b.converts { a.number == b.number }
+    }
+  }
+
+pub fn Scoresheet.new() -> Scoresheet { Scoresheet {} }
+
+fn Event.is_conversion(self) -> Bool {
+  self is :score(scoring) and scoring.method.kind is :conversion
+}
+
+fn Event.is_try_for(self, side: Side) -> Bool {
+  self is :score(scoring) and scoring.method.kind is :convertible and scoring.side == side
+}
+
+fn Event.points_for(self, side: Side) -> u32 {
+  if self is :score(scoring) and scoring.side == side { scoring.method.points } else { 0 }
+}
+
+// The score from the standing entries up to this number. It's never stored, so it can't go stale.
+pub fn Scoresheet.score_through(self, number: Int) -> Score {
+  Score { home: @points_through(number, :home), away: @points_through(number, :away) }
+}
+
+fn Scoresheet.points_through(self, number: Int, side: Side) -> Int {
+  @entries.sum(entry => if entry.number <= number { Int(entry.event.points_for(side)) } else { 0 })
+}
+
+pub fn Scoresheet.clock_at(self, time: Duration) -> MatchClock {
+  entry = @entries.last_where(entry => entry.typed_at <= time) else return MatchClock {}
+  entry.clock.after_waiting(time - entry.typed_at)
+}
+
+// Scores are accepted at half-time and full time, which is when the scorer can check with the
+// referee.
+pub fn Scoresheet.record(edit self, event: Event, now: Duration) -> Entry {
+  claim if fails { identical(self, old self) }
+  claim if succeeds {
+    @entries == old @entries + [result] and result.number == old @last_number + 1
+  }
+
+  claim if succeeds { result.typed_at == now }
+
+  var clock = @clock_at(now), converts: Int? = none
+  match event {
+    :whistle(whistle) => {
+      clock = clock.after_whistle(whistle) else fail Refusal.out_of_turn(whistle, clock)
+    }
+    :score(scoring) => {
+      if clock.phase is :before_kick_off { fail Refusal.not_kicked_off }
+      if scoring.method.kind is :conversion {
+        converts = @try_to_convert(scoring.side) else fail Refusal.no_try(scoring.side)
+      }
+    }
+  }
+
+  entry = Entry { number: @last_number + 1, typed_at: now, clock, event, converts }
+  @last_number = entry.number
+  @entries.push(entry)
+  entry
+}
+
+// The chance to convert a try ends with the next score, conversion attempt or kick-off.
+fn Scoresheet.try_to_convert(self, side: Side) -> Int? {
+  latest = try @entries.last_where(entry => entry.event is :score(_) | :whistle(:kick_off))
+  if latest.event.is_try_for(side) { latest.number } else { none }
+}
+
+// Removes an entry, and a try's conversion with it. Returns what was removed.
+pub fn Scoresheet.undo(edit self, number: Int) -> List<Entry> {
+  claim if fails { identical(self, old self) }
+  claim @last_number == old @last_number
+  claim if succeeds {
+    result == (old @entries).filter(entry => entry.falls_with(number))
+      and @entries == (old @entries).filter(entry => not entry.falls_with(number))
+  }
+
+  index =
+    @entries.find_where(entry => entry.number == number) else fail Refusal.no_such_entry(number)
+
+  // Later entries took their match clock from this whistle.
+  if @entries[index].event is :whistle(_) and index != @entries.size - 1 {
+    fail Refusal.not_latest(number)
+  }
+
+  removed = @entries.filter(entry => entry.falls_with(number))
+  @entries.retain(entry => not entry.falls_with(number))
+  removed
+}
+
+fn Entry.falls_with(self, number: Int) -> Bool { @number == number or @converts == number }

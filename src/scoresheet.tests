@@ -1,0 +1,74 @@
+import ./samples { scored }
+
+// The kick-off is entry 1, at 0s, and the events follow ten seconds apart.
+fn sheet_with(events: [Event]) -> Scoresheet {
+  var sheet = Scoresheet.new()
+  _ = sheet.record(:whistle(:kick_off), 0s)
+  for index, event in events { _ = sheet.record(event, 10s * (index + 1)) }
+  sheet
+}
+
+fn Scoresheet.score(self) -> Score { @score_through(@last_number) }
+
+test "the score adds up each team's entries" {
+  sheet = sheet_with([scored(:home, "T"), scored(:home, "C"), scored(:away, "P")])
+  expect sheet.score() == Score { home: 7, away: 3 }
+  expect sheet.score_through(2) == Score { home: 5, away: 0 }
+}
+
+test "nobody scores before the kick-off" {
+  var sheet = Scoresheet.new()
+  expect sheet.record(scored(:home, "T"), 0s) fails :not_kicked_off
+}
+
+test "a score can be entered late" {
+  sheet = sheet_with([:whistle(each(Whistle.end_half, :full_time)), scored(:away, "T")])
+  expect sheet.score() == Score { home: 0, away: 5 }
+}
+
+test "a conversion needs that team's try" {
+  kick = scored(:home, each("C", "M"))
+  expect sheet_with([kick]) fails :no_try(:home)
+  expect sheet_with([scored(:away, "T"), kick]) fails :no_try(:home)
+  expect sheet_with([scored(:home, each("P", "PT")), kick]) fails :no_try(:home)
+}
+
+test "the chance to convert ends with a kick, another score or a kick-off" {
+  (touchdown, kick) = (scored(:home, "T"), scored(:home, "C"))
+  between = each(kick, scored(:home, "M"), scored(:away, "P"))
+  expect sheet_with([touchdown, between, kick]) fails :no_try(:home)
+  expect sheet_with([touchdown, :whistle(:end_half), :whistle(:kick_off), kick]) fails :no_try(
+    :home
+  )
+}
+
+test "a conversion may follow a stoppage or the final whistle" {
+  whistle = each(Whistle.stop, :end_half, :full_time)
+  expect sheet_with([scored(:home, "T"), :whistle(whistle), scored(:home, "C")]).score().home == 7
+}
+
+test "undoing a try undoes its conversion, and no other" {
+  (touchdown, kick) = (scored(:home, "T"), scored(:home, "C"))
+  var sheet = sheet_with([touchdown, kick, touchdown, kick])
+  expect sheet.undo(2).map(entry => entry.number) == [2, 3]
+  expect sheet.score() == Score { home: 7, away: 0 }
+  expect sheet.undo(3) fails :no_such_entry(3)
+}
+
+test "an undone conversion can be entered again" {
+  var sheet = sheet_with([scored(:home, "T"), scored(:home, "M")])
+  _ = sheet.undo(3)
+  expect sheet.record(scored(:home, "C"), 1m).number == 4
+}
+
+test "undoing a stoppage gives its time back" {
+  var sheet = sheet_with([:whistle(:stop)])
+  expect sheet.clock_at(1m).played == 10s
+  _ = sheet.undo(2)
+  expect sheet.clock_at(1m).played == 1m
+}
+
+test "a whistle can't be undone from under a later entry" {
+  var sheet = sheet_with([scored(:home, "T")])
+  expect sheet.undo(1) fails :not_latest(1)
+}
