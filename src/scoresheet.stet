@@ -6,7 +6,12 @@ import ./setup { Method, Side }
 // There's no shirt number if the scorer didn't see one, or for a penalty try.
 pub data Scoring { side: Side, shirt: u32?, method: Method }
 
-pub type Event = whistle(Whistle) | score(Scoring)
+pub data Player { side: Side, shirt: u32 }
+
+// Only a first yellow card is temporary.
+pub type Card = yellow | second_yellow | red
+
+pub type Event = whistle(Whistle) | score(Scoring) | card(Player, Card)
 
 // `clock` is the match clock just after the event. For a conversion, `converts` is its try's
 // number.
@@ -18,11 +23,18 @@ pub type Refusal =
   | out_of_turn(Whistle, MatchClock)
   | not_kicked_off
   | no_try(Side)
+  | in_sin_bin(Player, time_left: Duration)
+  | sent_off(Player)
   | no_such_entry(Int)
   | not_latest(Int)
+  | has_second_yellow(Int)
 
 // A number is never used again, even after its entry is undone.
-pub type Scoresheet { pub readonly entries: List<Entry> = [], pub readonly last_number: Int = 0 }
+pub type Scoresheet {
+  pub readonly sin_bin: Duration,
+  pub readonly entries: List<Entry> = [],
+  pub readonly last_number: Int = 0,
+}
   claim @last_number >= 0 and every entry in @entries { 1 <= entry.number <= @last_number }
   claim every i in 0..@entries.size {
     every j in 0..i { @entries[j].number < @entries[i].number }
@@ -45,7 +57,7 @@ pub type Scoresheet { pub readonly entries: List<Entry> = [], pub readonly last_
     }
   }
 
-pub fn Scoresheet.new() -> Scoresheet { Scoresheet {} }
+pub fn Scoresheet.new(sin_bin: Duration) -> Scoresheet { Scoresheet { sin_bin } }
 
 fn Event.is_conversion(self) -> Bool {
   self is :score(scoring) and scoring.method.kind is :conversion
@@ -53,6 +65,10 @@ fn Event.is_conversion(self) -> Bool {
 
 fn Event.is_try_for(self, side: Side) -> Bool {
   self is :score(scoring) and scoring.method.kind is :convertible and scoring.side == side
+}
+
+pub fn Event.sends_off(self, player: Player) -> Bool {
+  self is :card(carded, :second_yellow | :red) and carded == player
 }
 
 fn Event.points_for(self, side: Side) -> u32 {
@@ -83,7 +99,16 @@ pub fn Scoresheet.record(edit self, event: Event, now: Duration) -> Entry {
 
   claim if succeeds { result.typed_at == now }
 
-  var clock = @clock_at(now), converts: Int? = none
+  // Nobody scores while sent off, or before serving the whole sin bin in playing time.
+  claim if succeeds and event is :score(scoring) and scoring.shirt is some(shirt) {
+    every entry in old @entries {
+      if entry.event is :card(player, card) and player == (Player { side: scoring.side, shirt }) {
+        card is :yellow and result.clock.played >= entry.clock.played + @sin_bin
+      }
+    }
+  }
+
+  var recorded = event, clock = @clock_at(now), converts: Int? = none
   match event {
     :whistle(whistle) => {
       clock = clock.after_whistle(whistle) else fail Refusal.out_of_turn(whistle, clock)
@@ -93,13 +118,50 @@ pub fn Scoresheet.record(edit self, event: Event, now: Duration) -> Entry {
       if scoring.method.kind is :conversion {
         converts = @try_to_convert(scoring.side) else fail Refusal.no_try(scoring.side)
       }
+
+      if scoring.shirt is some(shirt) {
+        @check_on_field(Player { side: scoring.side, shirt }, clock)
+      }
+    }
+    :card(player, card) => {
+      if clock.phase is :before_kick_off { fail Refusal.not_kicked_off }
+      recorded = :card(player, @card_to_show(player, card, clock))
     }
   }
 
-  entry = Entry { number: @last_number + 1, typed_at: now, clock, event, converts }
+  entry = Entry { number: @last_number + 1, typed_at: now, clock, event: recorded, converts }
   @last_number = entry.number
   @entries.push(entry)
   entry
+}
+
+// The playing time at which a yellow card has been served.
+pub fn Scoresheet.return_time(self, card: Entry) -> Duration { card.clock.played + @sin_bin }
+
+fn Scoresheet.check_not_sent_off(self, player: Player) {
+  if @entries.any(entry => entry.event.sends_off(player)) { fail Refusal.sent_off(player) }
+}
+
+fn Scoresheet.check_on_field(self, player: Player, clock: MatchClock) {
+  @check_not_sent_off(player)
+  for entry in @entries {
+    if entry.event == :card(player, :yellow) and clock.played < @return_time(entry) {
+      fail Refusal.in_sin_bin(player, @return_time(entry) - clock.played)
+    }
+  }
+}
+
+// A yellow card can be raised to a red while it's being served. Another yellow then is more likely
+// to be the same card typed twice.
+fn Scoresheet.card_to_show(self, player: Player, card: Card, clock: MatchClock) -> Card {
+  @check_not_sent_off(player)
+  if card is :red { return :red }
+  @check_on_field(player, clock)
+  if @entries.any(entry => entry.event == :card(player, :yellow)) {
+    :second_yellow
+  } else {
+    :yellow
+  }
 }
 
 // The chance to convert a try ends with the next score, conversion attempt or kick-off.
@@ -123,6 +185,12 @@ pub fn Scoresheet.undo(edit self, number: Int) -> List<Entry> {
   // Later entries took their match clock from this whistle.
   if @entries[index].event is :whistle(_) and index != @entries.size - 1 {
     fail Refusal.not_latest(number)
+  }
+
+  if @entries[index].event is :card(player, :yellow)
+      and @entries.first_where(entry => entry.event == :card(player, :second_yellow))
+        is some(second) {
+    fail Refusal.has_second_yellow(second.number)
   }
 
   removed = @entries.filter(entry => entry.falls_with(number))

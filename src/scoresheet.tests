@@ -2,7 +2,7 @@ import ./samples { scored }
 
 // The kick-off is entry 1, at 0s, and the events follow ten seconds apart.
 fn sheet_with(events: [Event]) -> Scoresheet {
-  var sheet = Scoresheet.new()
+  var sheet = Scoresheet.new(2m)
   _ = sheet.record(:whistle(:kick_off), 0s)
   for index, event in events { _ = sheet.record(event, 10s * (index + 1)) }
   sheet
@@ -17,7 +17,7 @@ test "the score adds up each team's entries" {
 }
 
 test "nobody scores before the kick-off" {
-  var sheet = Scoresheet.new()
+  var sheet = Scoresheet.new(2m)
   expect sheet.record(scored(:home, "T"), 0s) fails :not_kicked_off
 }
 
@@ -71,4 +71,36 @@ test "undoing a stoppage gives its time back" {
 test "a whistle can't be undone from under a later entry" {
   var sheet = sheet_with([scored(:home, "T")])
   expect sheet.undo(1) fails :not_latest(1)
+}
+
+const seven = Player { side: :home, shirt: 7 }
+
+test "a sin bin runs on playing time" {
+  // The card is at 10s, and the clock is stopped from 20s to 10m.
+  (pause, resume) = each((Whistle.stop, Whistle.restart), (Whistle.end_half, Whistle.kick_off))
+  var sheet = sheet_with([:card(seven, :yellow), :whistle(pause)])
+  _ = sheet.record(:whistle(resume), 10m)
+  expect sheet.record(scored(:home, "T", 7), 10m + 109s) fails :in_sin_bin(_, left) and left == 1s
+  expect sheet.record(scored(:home, "T", 7), 10m + 110s).clock.played == 130s
+}
+
+test "a card doesn't affect anyone else" {
+  sheet = sheet_with([:card(seven, :red), scored(:away, "T", 7), scored(:home, "T", 8)])
+  expect sheet.score() == Score { home: 5, away: 5 }
+}
+
+test "a player in the sin bin can get a red card, but not another yellow" {
+  expect sheet_with([:card(seven, :yellow), :card(seven, :yellow)]) fails :in_sin_bin(_, _)
+  var sheet = sheet_with([:card(seven, :yellow), :card(seven, :red)])
+  expect sheet.record(each(scored(:home, "T", 7), :card(seven, :red)), 1h) fails :sent_off(_)
+}
+
+test "a second yellow card is for good, and has to be undone before the first" {
+  var sheet = sheet_with([:card(seven, :yellow)])
+  expect sheet.record(:card(seven, :yellow), 5m).event == :card(seven, :second_yellow)
+  expect sheet.record(scored(:home, "T", 7), 1h) fails :sent_off(_)
+  expect sheet.undo(2) fails :has_second_yellow(3)
+  _ = sheet.undo(3)
+  _ = sheet.undo(2)
+  expect sheet.record(:card(seven, :yellow), 1h).event == :card(seven, :yellow)
 }
