@@ -1,10 +1,17 @@
 // Decides what followers are told, and when. The feed runs a fixed time behind the scorer, and so
 // anything that's undone within that time leaves no trace.
 import ./clock { MatchClock }
-import ./scoresheet { Entry, Event, Score, Scoresheet }
+import ./scoresheet { Entry, Event, Player, Score, Scoresheet }
 import ./setup { Side }
 
-pub type News = happened(Entry) | withdrawn(List<Entry>)
+pub type News =
+  | happened(Entry)
+  | withdrawn(List<Entry>)
+  | returned(SinBin)
+  | return_withdrawn(SinBin)  // An undo has set the clock back to before the return.
+
+// `card` is the yellow card's entry number, and `ends` is a playing time.
+pub data SinBin { card: Int, player: Player, ends: Duration }
 
 // `score_before` is the score that followers had until this update.
 pub data Update { clock: MatchClock, news: News, score_before: Score, score: Score }
@@ -15,8 +22,15 @@ pub type Feed {
   pub readonly hold: Duration,
   pub readonly now: Duration = 0s,
   published: Int = 0,
+  announced_returns: List<SinBin> = [],
 }
   claim 0 <= @published <= @sheet.last_number
+  claim every entry in @sheet.entries { entry.typed_at <= @now }
+  claim every a in @sheet.entries {
+    every b in @sheet.entries {
+      if a.number < b.number { a.typed_at <= b.typed_at }
+    }
+  }
 
 // The points for one team in the entries that have been published and still stand.
 spec fn Feed.published_points(self, side: Side) -> Int {
@@ -67,10 +81,45 @@ pub fn Feed.next_update(edit self) -> Update? {
     @published == old @published
   }
 
+  // No entry is kept waiting for longer than it has to be.
+  claim if result is none {
+    every entry in @sheet.entries {
+      if entry.typed_at <= @now - @hold { entry.number <= @published }
+    }
+  }
+
+  // A return is announced only for a yellow card that stands and has been served in playing time.
+  claim if result is some(update) and update.news is :returned(sin_bin) {
+    any entry in @sheet.entries {
+      entry.event == :card(sin_bin.player, :yellow)
+        and entry.number <= @published
+        and entry.clock.played + @sheet.sin_bin <= (old self).clock_for_followers().played
+    }
+  }
+
   score_before = @score()
-  entry = try @next_ready_entry()
-  @published = entry.number
-  Update { clock: entry.clock, news: :happened(entry), score_before, score: @score() }
+  (clock, news) = try @next_news()
+  match news {
+    :happened(entry) => @published = entry.number
+    :returned(sin_bin) => @announced_returns.push(sin_bin)
+    :return_withdrawn(sin_bin) => @announced_returns.retain(other => other != sin_bin)
+    :withdrawn(_) => panic("only an undo withdraws entries")
+  }
+
+  Update { clock, news, score_before, score: @score() }
+}
+
+fn Feed.next_news(self) -> (MatchClock, News)? {
+  clock = @clock_for_followers()
+  if @announced_returns.first_where(sin_bin => sin_bin.ends > clock.played) is some(early) {
+    return (clock, :return_withdrawn(early))
+  }
+
+  if @next_return() is some(sin_bin) and sin_bin.ends <= clock.played {
+    return (@sheet.clock_when_played(sin_bin.ends), :returned(sin_bin))
+  }
+
+  (clock, :happened(try @next_ready_entry()))
 }
 
 // Returns the correction, if followers had been told of anything that's removed.
@@ -103,12 +152,34 @@ pub fn Feed.undo(edit self, number: Int) -> Update? {
   removed = @sheet.undo(number)
   seen = removed.filter(entry => @is_published(entry))
   if seen.is_empty() { return none }
-  Update { clock: @delayed_clock(), news: :withdrawn(seen), score_before, score: @score() }
+
+  // The correction of a card covers its return too.
+  @announced_returns.retain(sin_bin => sin_bin.card != number)
+  Update { clock: @clock_for_followers(), news: :withdrawn(seen), score_before, score: @score() }
 }
 
 fn Feed.score(self) -> Score { @sheet.score_through(@published) }
 
-fn Feed.delayed_clock(self) -> MatchClock { @sheet.clock_at(@now - @hold) }
+// How far the feed has got. It doesn't pass an entry until that has been published.
+fn Feed.clock_for_followers(self) -> MatchClock {
+  if @next_ready_entry() is some(entry) { entry.clock } else { @sheet.clock_at(@now - @hold) }
+}
+
+// All sin bins are the same length, so the earliest card is the first to end.
+fn Feed.next_return(self) -> SinBin? {
+  for entry in @sheet.entries {
+    if @is_published(entry)
+        and entry.event is :card(player, :yellow)
+        and not @announced_returns.any(sin_bin => sin_bin.card == entry.number)
+        and not @sheet.entries.any(
+          other => @is_published(other) and other.event.sends_off(player)
+        ) {
+      return SinBin { card: entry.number, player, ends: @sheet.return_time(entry) }
+    }
+  }
+
+  none
+}
 
 fn Feed.next_ready_entry(self) -> Entry? {
   entry = try @sheet.entries.first_where(entry => not @is_published(entry))

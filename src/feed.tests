@@ -56,3 +56,73 @@ test "a correction doesn't give away a waiting score or whistle" {
   _ = feed.record(:whistle(:full_time))
   expect feed.undo(2) is some(update) and update.score.away == 0 and update.clock.phase is :running
 }
+
+const seven = Player { side: :home, shirt: 7 }
+const served = SinBin { card: 2, player: seven, ends: 130s }
+
+fn Feed.news_at(edit self, now: Duration) -> List<News> {
+  @updates_at(now).map(update => update.news)
+}
+
+fn Feed.record_at(edit self, now: Duration, event: Event) {
+  _ = @updates_at(now)
+  _ = @record(event)
+}
+
+// Entry 2 is a yellow card at 10s.
+fn with_yellow_card() -> Feed {
+  var feed = kicked_off()
+  feed.record_at(10s, :card(seven, :yellow))
+  _ = feed.updates_at(15s)
+  feed
+}
+
+test "a return is announced once, as far behind as the rest of the feed" {
+  var feed = with_yellow_card()
+  expect feed.news_at(134s).is_empty()
+  expect feed.news_at(135s) == [:returned(served)]
+  expect feed.news_at(1h).is_empty()
+}
+
+test "a sin bin carries over into the second half" {
+  var feed = with_yellow_card()
+  feed.record_at(100s, :whistle(:end_half))
+  feed.record_at(10m, :whistle(:kick_off))
+  expect feed.updates_at(1h) is [_, update]
+    and update.news == :returned(served)
+    and (update.clock.half, update.clock.time_in_half()) == (2, 30s)
+}
+
+test "a stoppage that's still waiting holds up a return" {
+  var feed = with_yellow_card()
+  feed.record_at(129s, :whistle(:stop))
+  expect feed.news_at(1h) is [:happened(_)]
+}
+
+test "a player returns before scoring, even in the same instant" {
+  var feed = with_yellow_card()
+  feed.record_at(130s, scored(:home, "T", 7))
+  expect feed.news_at(1h) is [:returned(_), :happened(_)]
+}
+
+test "a red card cancels the return, unless it's undone" {
+  var feed = with_yellow_card()
+  feed.record_at(1m, :card(seven, :red))
+  expect feed.news_at(1h) is [:happened(_)]
+  expect feed.undo(3) is not none and feed.news_at(1h) == [:returned(served)]
+}
+
+test "there's no return from a card that was undone" {
+  var feed = with_yellow_card()
+  expect feed.undo(2) is not none and feed.news_at(1h).is_empty()
+}
+
+test "a return is taken back if the clock turns out to have been stopped" {
+  var feed = with_yellow_card()
+  feed.record_at(1m, :whistle(:stop))
+  feed.record_at(2m, :whistle(:restart))
+  expect feed.news_at(5m) is [_, :returned(_)]
+  expect feed.undo(4) is not none and feed.news_at(5m) == [:return_withdrawn(served)]
+  feed.record_at(6m, :whistle(:restart))
+  expect feed.news_at(1h) is [_, :returned(_)]
+}

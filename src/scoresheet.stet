@@ -89,6 +89,12 @@ pub fn Scoresheet.clock_at(self, time: Duration) -> MatchClock {
   entry.clock.after_waiting(time - entry.typed_at)
 }
 
+// The clock as it first reached this playing time, which has to be after a kick-off.
+pub fn Scoresheet.clock_when_played(self, played: Duration) -> MatchClock {
+  entry = @entries.last_where(entry => entry.clock.played < played) else panic("play has begun")
+  MatchClock { ..entry.clock, played }
+}
+
 // Scores are accepted at half-time and full time, which is when the scorer can check with the
 // referee.
 pub fn Scoresheet.record(edit self, event: Event, now: Duration) -> Entry {
