@@ -1,0 +1,40 @@
+import ./samples { sample_setup, scored }
+
+fn read_keys(line: Str) -> Command { parse(line, sample_setup()) }
+
+test "a score is a team, a shirt and a code, in either case" {
+  expect read_keys(each("N10T", "n10t", " N 10 T ", "N010T")) == :record(scored(:home, "T", 10))
+}
+
+test "a score needs no shirt number" { expect read_keys("VPT") == :record(scored(:away, "PT")) }
+
+test "cards, whistles and undo" {
+  expect read_keys("v3y") == :record(:card(Player { side: :away, shirt: 3 }, :yellow))
+  expect read_keys("v3r") == :record(:card(Player { side: :away, shirt: 3 }, :red))
+  expect read_keys("g") == :record(:whistle(:restart))
+  expect read_keys("u") == :undo_latest
+  expect read_keys(each("U12", "u 12")) == :undo(12)
+  expect read_keys("?") == :show_status
+}
+
+test "a team may have a whistle's letter" {
+  var setup = sample_setup()
+  setup.home.letter = 'K'
+  expect parse("K", setup) == :record(:whistle(:kick_off))
+  expect parse("KT", setup) == :record(scored(:home, "T"))
+}
+
+test "a typo is refused, not guessed at" {
+  for keys in ["", "N", "7T", "UU", "U1 2", "U-1", "é7T", "N99999999999T"] {
+    expect read_keys(keys) fails :unreadable
+  }
+
+  for keys in ["N7", "N7X", "N7TT", "N1 0T", "N7é"] { expect read_keys(keys) fails :unknown_code }
+  expect read_keys("X7T") fails :unknown_team
+  expect read_keys("N77T") fails :unknown_shirt(Player { side: :home, shirt: 77 })
+  expect read_keys("NY") fails :card_without_shirt
+}
+
+test "no text makes the parser panic" (rest: Text) {
+  _ = read_keys(each("", "N", "N7", "U") + rest) catch _ { return }
+}
