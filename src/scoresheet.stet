@@ -1,6 +1,6 @@
 // The entries that still stand, and the rules of rugby that say what may be added to them.
 // A time such as `now` is real time since the program started.
-import ./clock { MatchClock, Whistle }
+import ./clock { MatchClock, Phase, Whistle }
 import ./setup { Method, Side }
 
 // There's no shirt number if the scorer didn't see one, or for a penalty try.
@@ -20,8 +20,7 @@ pub data Entry { number: Int, typed_at: Duration, clock: MatchClock, event: Even
 pub data Score { home: Int, away: Int }
 
 pub type Refusal =
-  | out_of_turn(Whistle, MatchClock)
-  | not_kicked_off
+  | out_of_turn(Phase)
   | no_try(Side)
   | in_sin_bin(Player, time_left: Duration)
   | sent_off(Player)
@@ -117,10 +116,10 @@ pub fn Scoresheet.record(edit self, event: Event, now: Duration) -> Entry {
   var recorded = event, clock = @clock_at(now), converts: Int? = none
   match event {
     :whistle(whistle) => {
-      clock = clock.after_whistle(whistle) else fail Refusal.out_of_turn(whistle, clock)
+      clock = clock.after_whistle(whistle) else fail Refusal.out_of_turn(clock.phase)
     }
     :score(scoring) => {
-      if clock.phase is :before_kick_off { fail Refusal.not_kicked_off }
+      if clock.phase is :before_kick_off { fail Refusal.out_of_turn(clock.phase) }
       if scoring.method.kind is :conversion {
         converts = @try_to_convert(scoring.side) else fail Refusal.no_try(scoring.side)
       }
@@ -130,7 +129,7 @@ pub fn Scoresheet.record(edit self, event: Event, now: Duration) -> Entry {
       }
     }
     :card(player, card) => {
-      if clock.phase is :before_kick_off { fail Refusal.not_kicked_off }
+      if clock.phase is :before_kick_off { fail Refusal.out_of_turn(clock.phase) }
       recorded = :card(player, @card_to_show(player, card, clock))
     }
   }
@@ -204,4 +203,4 @@ pub fn Scoresheet.undo(edit self, number: Int) -> List<Entry> {
   removed
 }
 
-fn Entry.falls_with(self, number: Int) -> Bool { @number == number or @converts == number }
+pub fn Entry.falls_with(self, number: Int) -> Bool { @number == number or @converts == number }

@@ -18,7 +18,7 @@ test "the score adds up each team's entries" {
 
 test "nobody scores before the kick-off" {
   var sheet = Scoresheet.new(2m)
-  expect sheet.record(scored(:home, "T"), 0s) fails :not_kicked_off
+  expect sheet.record(scored(:home, "T"), 0s) fails :out_of_turn(:before_kick_off)
 }
 
 test "a score can be entered late" {

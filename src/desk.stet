@@ -1,0 +1,154 @@
+// The scorer's desk: takes typed lines and the time, and gives back the lines to print.
+import printf
+import ./clock { Phase, format_time }
+import ./feed { Feed }
+import ./scoresheet { Entry, Event, Refusal }
+import ./setup { Setup }
+import ./shorthand { Command, Typo }
+import ./wording { clock_label, headline, player_name, score_text, update_line }
+
+// Updates are for followers, and notes are only for the scorer.
+pub type Output = update(Text) | note(Text)
+
+pub type Desk {
+  setup: Setup,
+  feed: Feed,
+  outputs: List<Output> = [],
+  was_last_line_refused: Bool = false,
+  pub readonly has_refused_any: Bool = false,
+}
+
+pub fn Desk.new(take setup: Setup, hold: Duration) -> Desk {
+  Desk { feed: Feed.new(setup.sin_bin, hold), setup }
+}
+
+pub fn Desk.take_outputs(edit self) -> List<Output> { replace(edit @outputs, []) }
+
+pub fn Desk.advance_to(edit self, now: Duration) {
+  @feed.advance_to(now)
+  @publish_due()
+}
+
+// No undo can come once the input has ended, so nothing has to wait any longer.
+pub fn Desk.finish(edit self) { @advance_to(@feed.now + @feed.hold) }
+
+pub fn Desk.enter(edit self, line: Str) {
+  if is_blank_or_comment(line) { return }
+  @run(shorthand.parse(line, @setup)) catch failure {
+    reason = match failure {
+      Typo(typo) => explain_typo(typo, @setup)
+      Refusal(refusal) => explain_refusal(refusal, @setup)
+    }
+
+    return @refuse(line, reason)
+  }
+
+  @was_last_line_refused = false
+  @publish_due()
+}
+
+fn is_blank_or_comment(line: Str) -> Bool { line.is_blank() or line.trim().starts_with("#") }
+
+fn Desk.refuse(edit self, line: Str, reason: Str) {
+  @was_last_line_refused = true
+  @has_refused_any = true
+  @note("REFUSED {printf.replace_control_chars(line.trim())}: {reason}")
+}
+
+fn Desk.note(edit self, text: Str) { @outputs.push(:note(text)) }
+
+fn Desk.publish_due(edit self) {
+  while @feed.next_update() is some(update) { @outputs.push(:update(update_line(update, @setup))) }
+}
+
+fn Desk.run(edit self, command: Command) {
+  match command {
+    :record(event) => @record(event)
+    :undo(number) => @undo(number)
+    :undo_latest => @undo_latest()
+    :show_status => @show_status()
+  }
+}
+
+fn Desk.record(edit self, event: Event) {
+  entry = @feed.record(event)
+  is_clock_forgotten = event is :score(_) and entry.clock.phase is :stopped
+  reminder = if is_clock_forgotten { " (the clock is stopped, and G restarts it)" } else { "" }
+  @note("{numbered(entry, @setup)}{reminder}")
+}
+
+// A scorer who sees a typo types U by reflex. That mustn't erase the good entry before it.
+fn Desk.undo_latest(edit self) {
+  latest = @feed.sheet.entries.last() else return @note("There's nothing to undo")
+  if @was_last_line_refused {
+    return @note(
+      "That line was refused, so it needs no undo. Another U undoes {numbered(latest, @setup)}"
+    )
+  }
+
+  @undo(latest.number)
+}
+
+fn Desk.undo(edit self, number: Int) {
+  removed = @feed.sheet.entries.filter(entry => entry.falls_with(number))
+  correction = @feed.undo(number)
+  for entry in removed {
+    outcome = if @feed.is_published(entry) { "Corrected" } else { "Erased" }
+    @note("{outcome} {numbered(entry, @setup)}")
+  }
+
+  if correction is some(update) { @outputs.push(:update(update_line(update, @setup))) }
+}
+
+fn Desk.show_status(edit self) {
+  sheet = @feed.sheet
+  var lines = sheet.entries.map(entry => {
+    mark = if @feed.is_published(entry) { "" } else { " (waiting)" }
+    "{numbered(entry, @setup)} [{clock_label(entry.clock)}]{mark}"
+  })
+
+  clock = sheet.clock_at(@feed.now)
+  stopped = if clock.phase is :stopped { ", clock stopped" } else { "" }
+  score = score_text(sheet.score_through(sheet.last_number), @setup)
+  lines.push("Now: {clock_label(clock)}{stopped}. {score}")
+  for line in lines { @note(line) }
+}
+
+fn numbered(entry: Entry, setup: Setup) -> Text { "{entry.number}. {headline(entry, setup)}" }
+
+fn explain_typo(typo: Typo, setup: Setup) -> Text {
+  (home, away) = (Char(setup.home.letter), Char(setup.away.letter))
+  match typo {
+    :unreadable => "expected a team's letter, a shirt number and a code, or K, S, G, H, F, U or ?"
+    :unknown_team => "the teams are {home} and {away}"
+    :unknown_code => "the codes are {setup.methods.keys().join(", ")}, Y and R"
+    :card_without_shirt => "a card needs a shirt number"
+    :unknown_shirt(player) => {
+      "{setup.team(player.side).name} have no number {player.shirt}. {shirt_hint}"
+    }
+  }
+}
+
+const shirt_hint = "A score can be typed without a shirt number"
+
+fn explain_refusal(refusal: Refusal, setup: Setup) -> Text {
+  match refusal {
+    :out_of_turn(phase) => explain_phase(phase)
+    :no_try(side) => "{setup.team(side).name} have no try waiting for a conversion"
+    :in_sin_bin(player, time_left) => {
+      "{player_name(player, setup)} is in the sin bin for {format_time(time_left.round_up(1s))} more. {shirt_hint}"
+    }
+    :sent_off(player) => "{player_name(player, setup)} has been sent off"
+    :no_such_entry(number) => "no entry {number} is standing, and ? lists the ones that are"
+    :not_latest(number) => "entry {number} set the clock, so undo the entries after it first"
+    :has_second_yellow(number) => "undo the second yellow card first, with U{number}"
+  }
+}
+
+table explain_phase(phase: Phase) -> Str {
+  :before_kick_off => "the match hasn't started, and K kicks off"
+  :running         => "the clock is already running"
+  :stopped         => "the clock is stopped, and G restarts it"
+  :interval        => "the half is over, and K kicks off the next"
+  :full_time       => "the match is over"
+}

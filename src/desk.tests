@@ -1,0 +1,57 @@
+import ./samples { sample_setup }
+
+// Types the lines ten seconds apart, and returns what the last one prints for the scorer.
+fn last_notes(lines: [Str], hold: Duration = 5s) -> List<Text> {
+  var desk = Desk.new(sample_setup(), hold)
+  for index, line in lines {
+    desk.advance_to(10s * index)
+    _ = desk.take_outputs()
+    desk.enter(line)
+  }
+
+  desk.take_outputs().filter_map(output => if output is :note(text) { text } else { none })
+}
+
+test "the scorer sees each entry at once, with its number" {
+  expect last_notes(["K", "N7T"]) == ["2. Try by Waisea Koroi (Namatakula)"]
+  expect last_notes(["K", "S", "VT"])
+    == ["3. Try for Votua (the clock is stopped, and G restarts it)"]
+  expect last_notes(["K", each("", " ", "# a comment")]).is_empty()
+}
+
+test "an undo says whether followers saw the entry" {
+  expect last_notes(["K", "NT", "NC", "U2"], hold: 15s)
+    == ["Corrected 2. Try for Namatakula", "Erased 3. Conversion for Namatakula"]
+  expect last_notes(["U"]) == ["There's nothing to undo"]
+}
+
+test "an undo after a typo leaves the entry before it alone" {
+  expect last_notes(["K", "NT", "N7X", "U"])
+    == ["That line was refused, so it needs no undo. Another U undoes 2. Try for Namatakula"]
+  expect last_notes(["K", "NT", "N7X", "U", "U"]) == ["Corrected 2. Try for Namatakula"]
+}
+
+test "a refusal says why" {
+  expect last_notes(["NT"]) == ["REFUSED NT: the match hasn't started, and K kicks off"]
+  expect last_notes(["K", "X7T"]) == ["REFUSED X7T: the teams are N and V"]
+  expect last_notes(["K", "N7X"]) == ["REFUSED N7X: the codes are T, C, M, P, D, PT, Y and R"]
+  expect last_notes(["K", "NT", "VC"]) == ["REFUSED VC: Votua have no try waiting for a conversion"]
+  expect last_notes(["K", "N7Y", "N7T"])[0].contains("is in the sin bin for 1:50 more")
+  expect not last_notes(["\u{1b}[31m"])[0].contains("\u{1b}")
+}
+
+test "the status lists what stands, even if it's still waiting" {
+  expect last_notes(["K", "NT", "U", "VP", "S", "?"], hold: 15s) == [
+    "1. 1st half kicks off [1st half, 0:00]",
+    "3. Penalty goal for Votua [1st half, 0:30]",
+    "4. The clock is stopped [1st half, 0:40] (waiting)",
+    "Now: 1st half, 0:40, clock stopped. Namatakula 0, Votua 3",
+  ]
+}
+
+test "what's still waiting is published when the input ends" {
+  var desk = Desk.new(sample_setup(), 5s)
+  desk.enter("K")
+  desk.finish()
+  expect desk.take_outputs() is [:note(_), :update(_)]
+}
