@@ -1,6 +1,6 @@
 // The scorer's desk: takes typed lines and the time, and gives back the lines to print.
 import printf
-import ./clock { Phase, format_time }
+import ./clock { Phase, format_time, parse_time }
 import ./feed { Feed }
 import ./scoresheet { Entry, Event, Refusal }
 import ./setup { Setup }
@@ -45,6 +45,20 @@ pub fn Desk.enter(edit self, line: Str) {
 
   @was_last_line_refused = false
   @publish_due()
+}
+
+// Takes a line such as "1:12 N7T", which begins with the real time at which it was typed.
+pub fn Desk.enter_timed(edit self, line: Str) {
+  if is_blank_or_comment(line) { return }
+  text = line.trim().replace("\t", " ")
+  (stamp, keys) = text.cut(' ')
+  now = parse_time(stamp) else return @refuse(line, "expected a time first, such as 1:12")
+  if now < @feed.now {
+    return @refuse(line, "the time is already {format_time(@feed.now)}")
+  }
+
+  @advance_to(now)
+  @enter(keys else "")
 }
 
 fn is_blank_or_comment(line: Str) -> Bool { line.is_blank() or line.trim().starts_with("#") }

@@ -26,6 +26,7 @@ type Hold = Duration where it >= 0s, "can't be negative"
 data Options {
   files: Files,
   hold: Hold = 5s,  // how long an entry waits before it's published
+  replay: Bool,     // don't wait, but read each line's time from its start, as in: 1:12 N7T
 }
 
 Options is cli.Cli { files as "FILE" }
@@ -80,9 +81,23 @@ fn follow_live(edit desk: Desk, signals: sockets.SignalQueue) {
   }
 }
 
+fn replay(edit desk: Desk) {
+  io.each_stdin_line(line => {
+    desk.enter_timed(line.utf8_lossy())
+    print_outputs(edit desk)
+  }) catch io.Error(e) {
+    fail Failure.bad_input(e.unquoted())
+  }
+}
+
+fn read_entries(edit desk: Desk, options: Options) {
+  if options.replay { return replay(edit desk) }
+  sockets.receive_signals([:int, :term, :hup], signals => follow_live(edit desk, signals))
+}
+
 fn run(options: Options) -> u8 {
   var desk = Desk.new(read_setup(options.files), options.hold)
-  sockets.receive_signals([:int, :term, :hup], signals => follow_live(edit desk, signals)) catch e {
+  read_entries(edit desk, options) catch e {
     if e is :bad_input(_) { finish(edit desk) }
     fail e
   }

@@ -101,3 +101,25 @@ test "the scorer is told if updates can't be delivered" with scenarios {
     expect process.stderr().contains("updates are no longer being published")
   })
 }
+
+const final_keys: [u8] = embed "../examples/final.txt"
+const final_updates: Str = embed "../test/final.out"
+
+test "the example match replays" with scenarios {
+  with_tool(() => {
+    result = run_command("match --replay", input: final_keys)
+    expect result.exit_code == 0 and result.stdout == final_updates
+  })
+}
+
+test "a replay refuses a line whose time is missing or goes back" with scenarios {
+  with_tool(() => {
+    expect run_command("match --replay", input: "1:00\tK\nN7T\n0:59 N7T\n2:00\n") == CommandResult {
+      exit_code: 1,
+      stdout: kick_off,
+      stderr: "  > 1. 1st half kicks off\n"
+        + "  > REFUSED N7T: expected a time first, such as 1:12\n"
+        + "  > REFUSED 0:59 N7T: the time is already 1:00\n",
+    }
+  })
+}
