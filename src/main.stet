@@ -69,9 +69,7 @@ fn follow_live(edit desk: Desk, signals: sockets.SignalQueue) {
       :failed(_) | :malformed => fail Failure.bad_input("standard input can't be read")
     }
 
-    while lines.next_from_buffer(edit typed, ended: input is :closed) catch _ {
-      panic("lines have no limit")
-    } {
+    while next_line(edit lines, edit typed, ended: input is :closed) {
       desk.enter(lines.line().utf8_lossy())
     }
 
@@ -79,6 +77,10 @@ fn follow_live(edit desk: Desk, signals: sockets.SignalQueue) {
     if signal is some(kind) { return Signals.exit_with_signal(kind) }
     if input is :closed { return }
   }
+}
+
+fn next_line(edit lines: streams.LineReader, edit typed: List<u8>, ended: Bool) -> Bool {
+  lines.next_from_buffer(edit typed, ended) catch _ { panic("lines have no size limit") }
 }
 
 fn replay(edit desk: Desk) {
