@@ -1,0 +1,189 @@
+// Plays random matches into the feed and into a slow model of SPEC.md that counts whole seconds.
+// A follower, who knows only the updates, has to end up believing what the model says.
+import random
+import ./clock { Whistle }
+import ./feed { Feed, Update }
+import ./scoresheet { Event, Player, Scoring }
+import ./setup { Kind, Method, Side }
+
+const sin_bin_seconds = 12
+
+data Note { number: Int, second: Int, event: Event }
+type Model { notes: List<Note> = [], now: Int = 0 }
+
+fn Model.last_whistle(self, second: Int) -> Event? {
+  @notes.last_where(note => note.second <= second and note.event is :whistle(_))?.event
+}
+
+fn Model.seconds_played(self, from: Int, to: Int) -> Int {
+  var played = 0
+  for second in from..to {
+    if @last_whistle(second) is some(:whistle(:kick_off | :restart)) { played += 1 }
+  }
+
+  played
+}
+
+fn Model.has_served(self, card: Note, second: Int) -> Bool {
+  @seconds_played(card.second, second) >= sin_bin_seconds
+}
+
+fn Model.is_sent_off(self, player: Player, second: Int) -> Bool {
+  known = @notes.filter(note => note.second <= second).map(note => note.event)
+  known.has(:card(player, :red)) or known.count(event => event == :card(player, :yellow)) == 2
+}
+
+fn Model.is_on_field(self, player: Player) -> Bool {
+  not @is_sent_off(player, @now)
+    and @notes.all(note => note.event != :card(player, :yellow) or @has_served(note, @now))
+}
+
+fn Model.allows(self, event: Event) -> Bool {
+  :whistle(last) = @last_whistle(@now) else return event == :whistle(:kick_off)
+  match event {
+    :whistle(:kick_off) => last is :end_half
+    :whistle(:stop) => last is :kick_off | :restart
+    :whistle(:restart) => last is :stop
+    :whistle(:end_half) => last is :kick_off | :stop | :restart
+    :whistle(:full_time) => last is not :full_time
+    :card(player, :red) => not @is_sent_off(player, @now)
+    :card(player, _) => @is_on_field(player)
+    :score(scoring) => {
+      if scoring.shirt is some(shirt) and not @is_on_field(Player { side: scoring.side, shirt }) {
+        return false
+      }
+
+      scoring.method.kind is not :conversion or @is_kick_owed(scoring.side)
+    }
+  }
+}
+
+fn Model.is_kick_owed(self, side: Side) -> Bool {
+  var owed: Side? = none
+  for note in @notes {
+    if note.event is :whistle(:kick_off) { owed = none }
+    if note.event is :score(scoring) {
+      owed = if scoring.method.kind is :convertible { scoring.side } else { none }
+    }
+  }
+
+  owed == side
+}
+
+// Returns false if the undo is refused.
+fn Model.undo(edit self, index: Int) -> Bool {
+  event = @notes[index].event
+  later = copy @notes[index + 1..]
+  if event is :whistle(_) and not later.is_empty() { return false }
+  if event is :card(_, :yellow) and later.any(note => note.event == event) { return false }
+
+  if event is :score(touchdown)
+      and touchdown.method.kind is :convertible
+      and later.first_where(note => note.event is :score(_)) is some(next)
+      and next.event is :score(kick)
+      and kick.method.kind is :conversion {
+    @notes.retain(note => note.number != next.number)
+  }
+
+  _ = @notes.remove(index)
+  true
+}
+
+// A player has returned unless he was sent off before the sin bin was served.
+fn Model.returned_cards(self, second: Int) -> List<Int> {
+  @notes.filter_map(card => {
+    :card(player, :yellow) = card.event else return none
+    for end in card.second..=second {
+      if @has_served(card, end) {
+        return if @is_sent_off(player, end - 1) { none } else { card.number }
+      }
+    }
+
+    none
+  })
+}
+
+type Follower { events: Map<Int, Event> = Map(), returns: List<Int> = [] }
+
+fn Follower.points(self, side: Side) -> Int {
+  @events.values().sum(event => {
+    if event is :score(scoring) and scoring.side == side { Int(scoring.method.points) } else { 0 }
+  })
+}
+
+fn Follower.hear(edit self, update: Update) {
+  expect (update.score_before.home, update.score_before.away) == (@points(:home), @points(:away))
+  match update.news {
+    :happened(entry) => {
+      expect @events.keys().all(number => number < entry.number)
+      @events[entry.number] = entry.event
+    }
+    :withdrawn(entries) => for entry in entries {
+      expect @events.has(entry.number)
+      @events.retain((number, _) => number != entry.number)
+      @returns.retain(card => card != entry.number)
+    }
+    :returned(sin_bin) => @returns.push(sin_bin.card)
+    :return_withdrawn(sin_bin) => {
+      expect @returns.has(sin_bin.card)
+      @returns.retain(card => card != sin_bin.card)
+    }
+  }
+
+  expect (update.score.home, update.score.away) == (@points(:home), @points(:away))
+}
+
+fn random_event(edit rng: random.Rng) -> Event {
+  player = Player { side: Side.all[rng.below(2)], shirt: u32(rng.below(3)) }
+  (kind, points) = match rng.below(20) {
+    0..=3 => (Kind.convertible, 5)
+    4..=7 => (Kind.conversion, 2)
+    8 => (Kind.other, 3)
+    9..=10 => return :card(player, :yellow)
+    11 => return :card(player, :red)
+    12..=18 => return :whistle(Whistle.all[rng.below(4)])
+    else => return :whistle(Whistle.all[rng.below(5)])
+  }
+
+  method = Method { kind, points: u32(points), name: kind.name }
+  :score(Scoring {
+    side: player.side,
+    shirt: if rng.below(4) == 0 { none } else { player.shirt },
+    method,
+  })
+}
+
+type HoldSeconds = Int where 0 <= it <= 6
+
+test "a follower believes just what the model says" (seed: u32, hold: HoldSeconds) {
+  var rng = random.new(seed), model = Model {}, follower = Follower {}
+  var feed = Feed.new(1s * sin_bin_seconds, 1s * hold)
+  for _ in 0..60 {
+    if rng.below(4) == 0 and not model.notes.is_empty() {
+      index = if rng.below(2) == 0 { model.notes.size - 1 } else { rng.below(model.notes.size) }
+      number = model.notes[index].number
+      if not model.undo(index) {
+        expect feed.undo(number) fails _
+      } else if feed.undo(number) is some(update) {
+        follower.hear(update)
+      }
+    } else {
+      event = random_event(edit rng)
+      if model.allows(event) {
+        entry = feed.record(event)
+        expect entry.clock.played == 1s * model.seconds_played(0, model.now)
+        model.notes.push(Note { number: entry.number, second: model.now, event })
+      } else {
+        expect feed.record(event) fails _
+      }
+    }
+
+    model.now += rng.below(7)
+    feed.advance_to(1s * model.now)
+    while feed.next_update() is some(update) { follower.hear(update) }
+
+    seen = model.notes.filter(note => note.second + hold <= model.now)
+    expect follower.events.keys() == seen.map(note => note.number)
+    expect follower.returns.sorted() == model.returned_cards(model.now - hold)
+  }
+}
