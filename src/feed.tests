@@ -126,3 +126,9 @@ test "a return is taken back if the clock turns out to have been stopped" {
   feed.record_at(6m, :whistle(:restart))
   expect feed.news_at(1h) is [_, :returned(_)]
 }
+
+test "a red card just after a return doesn't hide the return" {
+  var feed = with_yellow_card()
+  feed.record_at(131s, :card(seven, :red))
+  expect feed.news_at(1h) is [:returned(_), :happened(_)]
+}

@@ -1,0 +1,19 @@
+#!/bin/sh
+# Replays 10,000 lines, which is hundreds of times a real match, through the built program.
+set -eu
+
+printf 'try T 5 Try\nconversion C 2 Conversion\nteam A Ba\n1 Jone\nteam B Nadi\n1 Meli\n' > match
+
+# In each minute, Ba keep a converted try. Nadi have one try erased and another corrected.
+awk 'BEGIN {
+  print "0:00 K"
+  for (m = 0; m < 1667; m++) {
+    print m ":01 A1T\n" m ":10 A1C\n" m ":20 B1T\n" m ":22 U\n" m ":30 B1T\n" m ":40 U"
+  }
+  print m ":00 F"
+}' > keys
+
+"$PROGRAM" match --replay < keys > updates 2> notes
+test "$(grep -c 'CORRECTION' updates)" = 1667
+test "$(wc -l < updates)" -eq $((1667 * 4 + 2))
+test "$(tail -n 1 updates)" = "[Full time] The match is over. Ba win. Ba 11669, Nadi 0."
