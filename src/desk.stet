@@ -86,9 +86,14 @@ fn Desk.run(edit self, command: Command) {
 
 fn Desk.record(edit self, event: Event) {
   entry = @feed.record(event)
-  is_clock_forgotten = event is :score(_) and entry.clock.phase is :stopped
-  reminder = if is_clock_forgotten { " (the clock is stopped, and G restarts it)" } else { "" }
-  @note("{numbered(entry, @setup)}{reminder}")
+  confirmation = numbered(entry, @setup)
+
+  // A score while the clock isn't running often means that a G or a K was forgotten.
+  if event is :score(_) and entry.clock.phase is :stopped | :interval {
+    return @note("{confirmation} ({explain_phase(entry.clock.phase)})")
+  }
+
+  @note(confirmation)
 }
 
 // A scorer who sees a typo types U by reflex. That mustn't erase the good entry before it.

@@ -19,6 +19,11 @@ test "the scorer sees each entry at once, with its number" {
   expect last_notes(["K", each("", " ", "# a comment")]).is_empty()
 }
 
+test "a score at half-time reminds the scorer to kick off" {
+  expect last_notes(["K", "H", "VT"])
+    == ["3. Try for Votua (the half is over, and K kicks off the next)"]
+}
+
 test "an undo says whether followers saw the entry" {
   expect last_notes(["K", "NT", "NC", "U2"], hold: 15s)
     == ["Corrected 2. Try for Namatakula", "Erased 3. Conversion for Namatakula"]
