@@ -14,3 +14,22 @@
 4. Nothing is published before its wait is over, so an entry that's undone in time is never seen.
 5. Undoing something that's been published always produces a correction.
 6. Every entry that stands is published, once, in the order it was typed.
+
+## Other rules
+- The feed runs the length of the wait behind the scorer, returns included. An update has the match
+  clock at which its entry was typed. A correction is published at once, and can't be undone.
+- Undoing a try also undoes its conversion.
+- A clock entry (K, S, G, H or F) can be undone only while it's the latest. The clock is then as if it
+  had never been typed, and a return that turns out to be early is corrected.
+- A plain U straight after a refused line undoes nothing, since it's probably meant for the typo.
+- The clock counts up from 0:00 in each half, and the scorer ends the half. K after the second half
+  starts extra time.
+- Scores and cards are refused before the kick-off. At half-time and after full time, they're
+  published as late entries.
+- A shirt number that isn't in the squad is refused, and so is a score by a player who is off.
+- A second yellow card sends the player off for good, and has to be undone before the first can be. A
+  player in the sin bin can get a red card, which cancels the return, but not another yellow.
+- The sin bin is 2:00 unless a file sets it.
+- Keys may be in either case. Blank lines, and lines that start with #, are skipped.
+- No team can have the letter U, and no scoring code can be Y or R.
+- The clock ignores changes to the computer's date, and doesn't run while the computer is asleep.
