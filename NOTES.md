@@ -18,6 +18,8 @@
 ## Other rules
 - The feed runs the length of the wait behind the scorer, returns included. An update has the match
   clock at which its entry was typed. A correction is published at once, and can't be undone.
+- When the input ends, no undo can come, so every wait is over. The match clock goes no further, and a
+  player who is still in the sin bin isn't announced as back.
 - Undoing a try also undoes its conversion.
 - A clock entry (K, S, G, H or F) can be undone only while it's the latest. The clock is then as if it
   had never been typed, and a return that turns out to be early is corrected.

@@ -30,7 +30,10 @@ pub fn Desk.advance_to(edit self, now: Duration) {
 }
 
 // No undo can come once the input has ended, so nothing has to wait any longer.
-pub fn Desk.finish(edit self) { @advance_to(@feed.now + @feed.hold) }
+pub fn Desk.finish(edit self) {
+  @feed.stop_waiting()
+  @publish_due()
+}
 
 pub fn Desk.enter(edit self, line: Str) {
   if is_blank_or_comment(line) { return }

@@ -57,6 +57,9 @@ pub fn Feed.advance_to(edit self, now: Duration) {
   @now = now
 }
 
+// Makes every entry due, without letting any time pass in the match.
+pub fn Feed.stop_waiting(edit self) { @hold = 0s }
+
 pub fn Feed.record(edit self, event: Event) -> Entry {
   claim @published == old @published
   claim if succeeds { result.typed_at == @now and result.number > @published }

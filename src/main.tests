@@ -123,3 +123,35 @@ test "a replay refuses a line whose time is missing or goes back" with scenarios
     }
   })
 }
+
+// The last of these is nearly the longest Duration. Adding it to the time once lost the try.
+test "the end of the input publishes what's waiting, however long the wait" with scenarios {
+  with_tool(() => {
+    hold = each("0s", "8s", "1h", "320255973h")
+    expect run_command("match --replay --hold {hold}", input: "0:00 K\n60:00 VT\n").stdout
+      == kick_off + "[1st half, 60:00] Try for Votua. Votua take the lead. Namatakula 0, Votua 5.\n"
+  })
+}
+
+test "the end of the input adds no playing time" with scenarios {
+  with_tool(() => {
+    (end, is_back) = each(("2:09", false), ("2:10", true))
+    hold = each("0s", "8s", "1h")
+    result = run_command("match --replay --hold {hold}", input: "0:00 K\n0:10 N7Y\n{end}\n")
+    expect result.stdout.contains("Yellow card") and result.stdout.contains("is back") == is_back
+  })
+}
+
+test "a live match that ends publishes a card, but not its return" with scenarios {
+  with_tool(() => {
+    process = start_command("match --hold 8s")
+    type_and_wait(process, "K\n", 10_500ms)
+    type_and_wait(process, "N7Y\n", 1s)
+    if each(true, false) { process.close_input() } else { process.signal(:int) }
+    expect process.wait_for_exit(1s) is not none
+    expect process.stdout()
+      == kick_off
+        + "[1st half, 0:10] Yellow card for Waisea Koroi (Namatakula). "
+        + "Off for 2:00 of playing time. Namatakula 0, Votua 0.\n"
+  })
+}
