@@ -6,16 +6,14 @@ import ./feed { Feed, Update }
 import ./scoresheet { Event, Player, Scoring }
 import ./setup { Kind, Method, Side }
 
-const sin_bin_seconds = 12
-
-data Note { number: Int, second: Int, event: Event }
-type Model { notes: List<Note> = [], now: Int = 0 }
+pub data Note { number: Int, second: Int, event: Event }
+pub data Model { sin_bin_seconds: Int, notes: List<Note> = [], now: Int = 0 }
 
 fn Model.last_whistle(self, second: Int) -> Event? {
   @notes.last_where(note => note.second <= second and note.event is :whistle(_))?.event
 }
 
-fn Model.seconds_played(self, from: Int, to: Int) -> Int {
+pub fn Model.seconds_played(self, from: Int, to: Int) -> Int {
   var played = 0
   for second in from..to {
     if @last_whistle(second) is some(:whistle(:kick_off | :restart)) { played += 1 }
@@ -24,8 +22,8 @@ fn Model.seconds_played(self, from: Int, to: Int) -> Int {
   played
 }
 
-fn Model.has_served(self, card: Note, second: Int) -> Bool {
-  @seconds_played(card.second, second) >= sin_bin_seconds
+pub fn Model.has_served(self, card: Note, second: Int) -> Bool {
+  @seconds_played(card.second, second) >= @sin_bin_seconds
 }
 
 fn Model.is_sent_off(self, player: Player, second: Int) -> Bool {
@@ -38,7 +36,7 @@ fn Model.is_on_field(self, player: Player) -> Bool {
     and @notes.all(note => note.event != :card(player, :yellow) or @has_served(note, @now))
 }
 
-fn Model.allows(self, event: Event) -> Bool {
+pub fn Model.allows(self, event: Event) -> Bool {
   :whistle(last) = @last_whistle(@now) else return event == :whistle(:kick_off)
   match event {
     :whistle(:kick_off) => last is :end_half
@@ -71,7 +69,7 @@ fn Model.is_kick_owed(self, side: Side) -> Bool {
 }
 
 // Returns false if the undo is refused.
-fn Model.undo(edit self, index: Int) -> Bool {
+pub fn Model.undo(edit self, index: Int) -> Bool {
   event = @notes[index].event
   later = copy @notes[index + 1..]
   if event is :whistle(_) and not later.is_empty() { return false }
@@ -90,7 +88,7 @@ fn Model.undo(edit self, index: Int) -> Bool {
 }
 
 // A player has returned unless he was sent off before the sin bin was served.
-fn Model.returned_cards(self, second: Int) -> List<Int> {
+pub fn Model.returned_cards(self, second: Int) -> List<Int> {
   @notes.filter_map(card => {
     :card(player, :yellow) = card.event else return none
     for end in card.second..=second {
@@ -133,7 +131,7 @@ fn Follower.hear(edit self, update: Update) {
   expect (update.score.home, update.score.away) == (@points(:home), @points(:away))
 }
 
-fn random_event(edit rng: random.Rng) -> Event {
+pub fn random_event(edit rng: random.Rng) -> Event {
   player = Player { side: Side.all[rng.below(2)], shirt: u32(rng.below(3)) }
   (kind, points) = match rng.below(20) {
     0..=3 => (Kind.convertible, 5)
@@ -153,11 +151,11 @@ fn random_event(edit rng: random.Rng) -> Event {
   })
 }
 
-type HoldSeconds = Int where 0 <= it <= 6
+pub type HoldSeconds = Int where 0 <= it <= 6
 
 test "a follower believes just what the model says" (seed: u32, hold: HoldSeconds) {
-  var rng = random.new(seed), model = Model {}, follower = Follower {}
-  var feed = Feed.new(1s * sin_bin_seconds, 1s * hold)
+  var rng = random.new(seed), model = Model { sin_bin_seconds: 12 }, follower = Follower {}
+  var feed = Feed.new(1s * model.sin_bin_seconds, 1s * hold)
   for _ in 0..60 {
     if rng.below(4) == 0 and not model.notes.is_empty() {
       index = if rng.below(2) == 0 { model.notes.size - 1 } else { rng.below(model.notes.size) }

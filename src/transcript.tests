@@ -1,0 +1,313 @@
+// Types random matches into the whole program, and compares every line that followers get with a
+// transcript that's written from the slow model.
+import random
+import server/scenarios { run_command, start_command, wait }
+import ./desk { Desk }
+import ./main
+import ./model { HoldSeconds, Model, Note, random_event }
+import ./scoresheet { Event }
+import ./setup { Draft, Kind, Side }
+
+const teams: List<Text> = ["Ba", "Nadi"]
+const players: List<Text> = ["Jone", "Meli", "Peni", "Semi", "Epeli", "Ratu"]
+
+fn match_file(sin_bin_seconds: Int) -> Text {
+  "try T 5 Try\nconversion C 2 Conversion\nscore P 3 Penalty\n"
+    + "team B Ba\n0 Jone\n1 Meli\n2 Peni\nteam N Nadi\n0 Semi\n1 Epeli\n2 Ratu\n"
+    + "sin-bin {stamp(sin_bin_seconds)}\n"
+}
+
+fn stamp(seconds: Int) -> Text { "{seconds / 60}:{seconds % 60 / 10}{seconds % 10}" }
+
+fn who(side: Side, shirt: u32) -> Text {
+  "{players[3 * Int(side) + Int(shirt)]} ({teams[Int(side)]})"
+}
+
+table method_name(kind: Kind) -> Str {
+  :convertible => "Try"
+  :conversion  => "Conversion"
+  :other       => "Penalty"
+}
+
+fn keys_for(event: Event) -> Text {
+  match event {
+    :whistle(whistle) => ["K", "S", "G", "H", "F"][Int(whistle)]
+    :card(player, card) => {
+      "{teams[Int(player.side)][..1]}{player.shirt}{if card is :red { "R" } else { "Y" }}"
+    }
+    :score(scoring) => {
+      shirt = scoring.shirt.map(shirt => "{shirt}") else ""
+      "{teams[Int(scoring.side)][..1]}{shirt}{method_name(scoring.method.kind)[..1]}"
+    }
+  }
+}
+
+// The match as it was just after an entry.
+fn as_of(model: Model, note: Note) -> Model {
+  notes = model.notes.filter(other => other.number <= note.number)
+  Model { ..model, notes, now: note.second }
+}
+
+// The match as it was at the end of a second.
+fn at_second(model: Model, second: Int) -> Model {
+  Model { ..model, notes: model.notes.filter(note => note.second <= second), now: second }
+}
+
+fn latest_whistle(model: Model) -> Event? {
+  model.notes.last_where(note => note.event is :whistle(_))?.event
+}
+
+fn period(model: Model) -> Text {
+  kick_offs = model.notes.count(note => note.event is :whistle(:kick_off))
+  if kick_offs > 3 { return "Extra period {kick_offs - 2}" }
+  ["1st half", "2nd half", "Extra time"][kick_offs - 1]
+}
+
+fn clock_text(model: Model) -> Text {
+  start =
+    model.notes.last_where(note => note.event is :whistle(:kick_off)) else return "Before kick-off"
+  match latest_whistle(model) {
+    some(:whistle(:full_time)) => "Full time"
+    some(:whistle(:end_half)) => if period(model) == "1st half" { "Half-time" } else { "Break" }
+    else => "{period(model)}, {stamp(model.seconds_played(start.second, model.now))}"
+  }
+}
+
+fn is_second_yellow(model: Model, note: Note) -> Bool {
+  note.event is :card(_, :yellow)
+    and model.notes.any(other => other.number < note.number and other.event == note.event)
+}
+
+fn title(model: Model, note: Note) -> Text {
+  match note.event {
+    :whistle(:kick_off) => "{period(as_of(model, note))} kicks off"
+    :whistle(:stop) => "The clock is stopped"
+    :whistle(:restart) => "Play resumes"
+    :whistle(:end_half) => "{period(as_of(model, note))} is over"
+    :whistle(:full_time) => "The match is over"
+    :card(player, :red) => "Red card for {who(player.side, player.shirt)}"
+    :card(player, _) => {
+      color = if is_second_yellow(model, note) { "Second yellow" } else { "Yellow" }
+      "{color} card for {who(player.side, player.shirt)}"
+    }
+    :score(scoring) => match scoring.shirt {
+      some(shirt) => "{method_name(scoring.method.kind)} by {who(scoring.side, shirt)}"
+      none => "{method_name(scoring.method.kind)} for {teams[Int(scoring.side)]}"
+    }
+  }
+}
+
+fn story(model: Model, note: Note) -> Text {
+  text = title(model, note)
+  if note.event is :whistle(_) { return text }
+  whistle = latest_whistle(as_of(model, note))
+  if whistle is some(:whistle(:full_time)) { return "Late entry: {text}" }
+  late = if whistle is some(:whistle(:end_half)) { "Late entry: " } else { "" }
+  if note.event is :score(_) { return "{late}{text}" }
+  if note.event is :card(_, :red) or is_second_yellow(model, note) {
+    return "{late}{text}. Off for the rest of the match"
+  }
+
+  "{late}{text}. Off for {stamp(model.sin_bin_seconds)} of playing time"
+}
+
+fn carded_player(card: Note) -> Text {
+  :card(player, _) = card.event else panic("only a card has a return")
+  who(player.side, player.shirt)
+}
+
+// `told` has the entries that followers believe in, and `back` the cards that they think are
+// served.
+type Transcript {
+  model: Model,
+  hold: Int,
+  last_number: Int = 0,
+  was_refused: Bool = false,
+  told: List<Note> = [],
+  back: List<Note> = [],
+  margin: Int = 0,
+  text: Text = "",
+}
+
+fn Transcript.points(self, side: Side) -> Int {
+  @told.sum(note => match note.event {
+    :score(scoring) if scoring.side == side => Int(scoring.method.points)
+    else => 0
+  })
+}
+
+fn Transcript.write(edit self, when: Model, news: Str) {
+  (home, away) = (@points(:home), @points(:away))
+  ahead = if home > away { "Ba" } else { "Nadi" }
+  lead = if latest_whistle(when) is some(:whistle(:full_time)) {
+    if home == away { " It's a draw." } else { " {ahead} win." }
+  } else if (home - away).sign() == @margin.sign() {
+    ""
+  } else if home == away {
+    " The scores are level."
+  } else {
+    if news.starts_with("CORRECTION") { " {ahead} lead." } else { " {ahead} take the lead." }
+  }
+
+  @margin = home - away
+  @text.add("[{clock_text(when)}] {news}.{lead} Ba {home}, Nadi {away}.\n")
+}
+
+// Tells followers whatever they don't know yet about the match up to this second.
+fn Transcript.catch_up(edit self, horizon: Int) {
+  model = @model
+  served = model.returned_cards(horizon)
+  for card in @back.filter(card => not served.has(card.number)) {
+    @write(at_second(model, horizon), "CORRECTION: {carded_player(card)} is still in the sin bin")
+  }
+
+  @back.retain(card => served.has(card.number))
+  for second in 0..=horizon {
+    for card in model.notes {
+      if served.has(card.number) and not @back.has(card) and model.has_served(card, second) {
+        @back.push(card)
+        before_any_whistle = Model { ..at_second(model, second - 1), now: second }
+        @write(before_any_whistle, "{carded_player(card)} is back from the sin bin")
+      }
+    }
+
+    for note in model.notes {
+      if note.second == second and not @told.has(note) {
+        @told.push(note)
+        @write(as_of(model, note), story(model, note))
+      }
+    }
+  }
+}
+
+// Returns false if the undo is refused.
+fn Transcript.undo(edit self, number: Int) -> Bool {
+  before = @model
+  index = before.notes.find_where(note => note.number == number) else return false
+  if not @model.undo(index) { return false }
+  wrong = @told.filter(note => not @model.notes.has(note))
+  if wrong.is_empty() { return true }
+
+  @told.retain(note => not wrong.has(note))
+  @back.retain(card => not wrong.has(card))
+  quotes = wrong.map(note => "\"{title(before, note)}\" ({clock_text(as_of(before, note))})")
+  when = at_second(@model, @model.now - @hold)
+  stopped = if latest_whistle(when) is some(:whistle(:stop)) {
+    ". The clock is stopped"
+  } else {
+    ""
+  }
+
+  @write(when, "CORRECTION: please disregard {quotes.join(" and ")}{stopped}")
+  true
+}
+
+// Makes up the scorer's next line. Returns its keys, and whether it's accepted.
+fn Transcript.type_line(edit self, edit rng: random.Rng) -> (Text, Bool) {
+  match rng.below(20) {
+    0 => ("B9T", false)
+    1 => ("?", true)
+    2..=4 => {
+      if @model.notes.last() is some(latest) and not @was_refused { _ = @undo(latest.number) }
+      ("U", true)
+    }
+    5..=7 => {
+      number = @last_number + 1 - rng.below(min(@last_number + 2, 7))
+      ("U{number}", @undo(number))
+    }
+    else => {
+      is_idle = latest_whistle(@model) is none | some(:whistle(:end_half))
+      event = if is_idle and rng.below(2) == 0 {
+        :whistle(:kick_off)
+      } else {
+        random_event(edit rng)
+      }
+
+      if not @model.allows(event) { return (keys_for(event), false) }
+      @last_number += 1
+      @model.notes.push(Note { number: @last_number, second: @model.now, event })
+      (keys_for(event), true)
+    }
+  }
+}
+
+// `published` is all that followers have once the line has been typed.
+data Step { second: Int, keys: Text, is_refused: Bool, published: Text }
+data Script { steps: List<Step>, published_at_end: Text }
+
+fn random_script(seed: u32, hold: Int, sin_bin_seconds: Int) -> Script {
+  var rng = random.new(seed), steps = List<Step>()
+  var transcript = Transcript { model: Model { sin_bin_seconds }, hold }
+  for _ in 0..60 {
+    transcript.model.now += rng.below(5)
+    now = transcript.model.now
+    transcript.catch_up(now - hold)
+    (keys, is_accepted) = transcript.type_line(edit rng)
+    transcript.was_refused = not is_accepted
+    transcript.catch_up(now - hold)
+    steps.push(Step { second: now, keys, is_refused: not is_accepted, published: transcript.text })
+  }
+
+  transcript.catch_up(transcript.model.now)
+  Script { steps, published_at_end: transcript.text }
+}
+
+type SinBinSeconds = Int where 1 <= it <= 15
+
+test "the desk gives each line of the transcript when it's due" (
+  seed: u32,
+  hold: HoldSeconds,
+  sin_bin: SinBinSeconds,
+) {
+  var draft = Draft.new()
+  draft.add_file(match_file(sin_bin))
+  var desk = Desk.new(draft.finish(), 1s * hold), published = ""
+  for step in random_script(seed, hold, sin_bin).steps {
+    desk.advance_to(1s * step.second)
+    desk.enter(step.keys)
+    outputs = desk.take_outputs()
+    for output in outputs {
+      if output is :update(line) { published.add("{line}\n") }
+    }
+
+    expect published == step.published
+    expect outputs.any(output => output is :note(text) and text.starts_with("REFUSED"))
+      == step.is_refused
+  }
+}
+
+test "a replay prints the transcript" (seed: u32, hold: HoldSeconds, sin_bin: SinBinSeconds)
+    with scenarios {
+  script = random_script(seed, hold, sin_bin)
+  input = script.steps.map(step => "{stamp(step.second)} {step.keys}\n").join("")
+  scenarios.run(main.main, autostart: false, files: [("match", match_file(sin_bin))], () => {
+    result = run_command("match --replay --hold {hold}s", input: input)
+    expect result.stdout == script.published_at_end
+    expect result.exit_code == if script.steps.any(step => step.is_refused) { 1 } else { 0 }
+  })
+}
+
+// Lines are typed exactly on the second, as the model has them.
+test "a live match prints the transcript as it goes" (
+  seed: u32,
+  hold: HoldSeconds,
+  sin_bin: SinBinSeconds,
+) with scenarios {
+  script = random_script(seed, hold, sin_bin)
+  scenarios.run(main.main, autostart: false, files: [("match", match_file(sin_bin))], () => {
+    process = start_command("match --hold {hold}s")
+    wait(1s)
+    var elapsed = 0s
+    for steps in script.steps.chunks_by(step => step.second) {
+      wait(1s * steps[0].second - elapsed)
+      for step in steps { process.type_text("{step.keys}\n") }
+      wait(500ms)
+      elapsed = 1s * steps[0].second + 500ms
+      expect process.stdout() == steps[steps.size - 1].published
+    }
+
+    process.close_input()
+    expect process.wait_for_exit(1s) is not none
+    expect process.stdout() == script.published_at_end
+  })
+}
