@@ -36,6 +36,22 @@ test "an undo after a typo leaves the entry before it alone" {
   expect last_notes(["K", "NT", "N7X", "U", "U"]) == ["Corrected 2. Try for Namatakula"]
 }
 
+test "a numbered undo after a typo still undoes its entry" {
+  expect last_notes(["K", "NT", "N7X", "U2"]) == ["Corrected 2. Try for Namatakula"]
+  expect last_notes(["K", "NT", "VP", "N7X", "U2"]) == ["Corrected 2. Try for Namatakula"]
+}
+
+test "a refused undo says what to do" {
+  expect last_notes(["K", "U2"])
+    == ["REFUSED U2: no entry 2 is standing, and ? lists the ones that are"]
+  expect last_notes(["K", "NT", "U1"])
+    == ["REFUSED U1: entry 1 set the clock, so undo the entries after it first"]
+
+  served = List.filled(12, "")
+  expect last_notes(["K", "N7Y"] + served + ["N7Y", "U2"])
+    == ["REFUSED U2: undo the second yellow card first, with U3"]
+}
+
 test "a refusal says why" {
   expect last_notes(["NT"]) == ["REFUSED NT: the match hasn't started, and K kicks off"]
   expect last_notes(["K", "X7T"]) == ["REFUSED X7T: the teams are N and V"]

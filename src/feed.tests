@@ -1,3 +1,4 @@
+import ./clock { Whistle }
 import ./samples { scored }
 
 fn Feed.updates_at(edit self, now: Duration) -> List<Update> {
@@ -131,4 +132,14 @@ test "a red card just after a return doesn't hide the return" {
   var feed = with_yellow_card()
   feed.record_at(131s, :card(seven, :red))
   expect feed.news_at(1h) is [:returned(_), :happened(_)]
+}
+
+test "a sin bin that ends on a whistle ends in the play before it" {
+  (pause, resume) = each((Whistle.stop, Whistle.restart), (Whistle.end_half, Whistle.kick_off))
+  var feed = with_yellow_card()
+  feed.record_at(130s, :whistle(pause))
+  feed.record_at(132s, :whistle(resume))
+  expect feed.updates_at(1h) is [update, _, _]
+    and update.news == :returned(served)
+    and update.clock == MatchClock { phase: :running, half: 1, played: 130s }
 }

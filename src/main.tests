@@ -5,8 +5,15 @@ import ./samples { sample_text }
 const kick_off = "[1st half, 0:00] 1st half kicks off. Namatakula 0, Votua 0.\n"
 
 fn with_tool(scene: fn()) {
-  text = sample_text()
-  scenarios.run(main, autostart: false, files: [("match", text), ("bad", "\nteam N")], scene)
+  sevens = sample_text()
+  fifteens = sevens.replace("sin-bin 2:00", "sin-bin 10:00")
+  files: List<(Str, [u8])> = [
+    ("match", sevens),
+    ("fifteens", fifteens),
+    ("bad", "\nteam N"),
+    ("one-team", "team N Nadi"),
+  ]
+  scenarios.run(main, autostart: false, files: files, scene)
 }
 
 fn type_and_wait(process: HostProcess, keys: Str, time: Duration) {
@@ -86,6 +93,11 @@ test "a mistake in the setup stops the program before the match" with scenarios 
       stderr: "sideline: bad:2: expected a letter and a name, as in: team N Namatakula\n",
     }
 
+    expect run_command("one-team") == CommandResult {
+      exit_code: 2,
+      stderr: "sideline: a match needs two teams, each with a line such as: team N Namatakula\n",
+    }
+
     expect run_command("x")
       == CommandResult { exit_code: 2, stderr: "sideline: x: no such file or folder\n" }
     expect run_command(each("", "match --hold=-1s")).exit_code == 2
@@ -153,5 +165,18 @@ test "a live match that ends publishes a card, but not its return" with scenario
       == kick_off
         + "[1st half, 0:10] Yellow card for Waisea Koroi (Namatakula). "
         + "Off for 2:00 of playing time. Namatakula 0, Votua 0.\n"
+  })
+}
+
+test "followers get the file's sin bin, in the card and in the return" with scenarios {
+  with_tool(() => {
+    result = run_command("fifteens --replay", input: "0:00 K\n0:10 N7Y\n10:09 N7T\n11:00\n")
+    expect result.stderr.contains("is in the sin bin for 0:01 more")
+    expect result.stdout
+      == kick_off
+        + "[1st half, 0:10] Yellow card for Waisea Koroi (Namatakula). "
+        + "Off for 10:00 of playing time. Namatakula 0, Votua 0.\n"
+        + "[1st half, 10:10] Waisea Koroi (Namatakula) is back from the sin bin. "
+        + "Namatakula 0, Votua 0.\n"
   })
 }
