@@ -25,12 +25,7 @@ pub type Feed {
   announced_returns: List<SinBin> = [],
 }
   claim 0 <= @published <= @sheet.last_number
-  claim every entry in @sheet.entries { entry.typed_at <= @now }
-  claim every a in @sheet.entries {
-    every b in @sheet.entries {
-      if a.number < b.number { a.typed_at <= b.typed_at }
-    }
-  }
+  claim @now >= 0s and every entry in @sheet.entries { entry.typed_at <= @now }
 
 // The points for one team in the entries that have been published and still stand.
 spec fn Feed.published_points(self, side: Side) -> Int {

@@ -1,5 +1,7 @@
 // The entries that still stand, and the rules of rugby that say what may be added to them.
 // A time such as `now` is real time since the program started.
+part proofs/playing_time
+
 import ./clock { MatchClock, Phase, Whistle }
 import ./setup { Method, Side }
 
@@ -56,6 +58,52 @@ pub type Scoresheet {
     }
   }
 
+  claim every a in @entries {
+    every b in @entries {
+      if a.number < b.number { a.typed_at <= b.typed_at }
+    }
+  }
+
+  // An entry's clock has the time that was really played, whatever has been undone since.
+  claim every entry in @entries { entry.typed_at >= 0s }
+  claim every entry in @entries {
+    entry.clock.played.micros() == playing_time(@entries, entry.typed_at)
+  }
+
+  claim every entry in @entries {
+    (entry.clock.phase is :running) == is_in_play(@entries, entry.number)
+  }
+
+// The microseconds of play up to a time: all the real time from each kick-off or restart to the
+// next whistle. It doesn't read the entries' clocks, since it's what they're judged by.
+pub spec fn playing_time(entries: [Entry], time: Duration) -> Int {
+  claim 0 <= result
+  claim if time >= 0s and every entry in entries { entry.typed_at >= 0s } {
+    result <= time.micros()
+  }
+
+  last = entries.last() else return 0
+  earlier = entries[..entries.size - 1]
+  if last.event is not :whistle(_) or last.typed_at > time { return playing_time(earlier, time) }
+  since = if last.event is :whistle(:kick_off | :restart) {
+    time.micros() - last.typed_at.micros()
+  } else {
+    0
+  }
+
+  playing_time(earlier, last.typed_at) + since
+}
+
+// Whether the latest whistle, up to the entry with this number, was a kick-off or a restart.
+spec fn is_in_play(entries: [Entry], number: Int) -> Bool {
+  last = entries.last() else return false
+  if last.event is :whistle(whistle) and last.number <= number {
+    return whistle is :kick_off | :restart
+  }
+
+  is_in_play(entries[..entries.size - 1], number)
+}
+
 pub fn Scoresheet.new(sin_bin: Duration) -> Scoresheet { Scoresheet { sin_bin } }
 
 fn Event.is_conversion(self) -> Bool {
@@ -84,7 +132,23 @@ fn Scoresheet.points_through(self, number: Int, side: Side) -> Int {
 }
 
 pub fn Scoresheet.clock_at(self, time: Duration) -> MatchClock {
-  entry = @entries.last_where(entry => entry.typed_at <= time) else return MatchClock {}
+  claim result.played.micros() == playing_time(@entries, time)
+  claim if every entry in @entries { entry.typed_at <= time } {
+    (result.phase is :running) == is_in_play(@entries, @last_number)
+  }
+
+  entry = @entries.last_where(entry => entry.typed_at <= time) else {
+    proof before_first_entry(@entries, time)
+    return MatchClock {}
+  }
+
+  proof between_entries(@entries, entry.number, entry.typed_at, time)
+  prove if every other in @entries { other.typed_at <= time } {
+    is_in_play(@entries, entry.number) == is_in_play(@entries, @last_number)
+  } by {
+    in_play_after_all(@entries, entry.number, @last_number)
+  }
+
   entry.clock.after_waiting(time - entry.typed_at)
 }
 
@@ -97,6 +161,7 @@ pub fn Scoresheet.clock_when_played(self, played: Duration) -> MatchClock {
 // Scores are accepted at half-time and full time, which is when the scorer can check with the
 // referee.
 pub fn Scoresheet.record(edit self, event: Event, now: Duration) -> Entry {
+  proved require now >= 0s and every entry in @entries { entry.typed_at <= now }
   claim if fails { identical(self, old self) }
   claim if succeeds {
     @entries == old @entries + [result] and result.number == old @last_number + 1
@@ -135,6 +200,7 @@ pub fn Scoresheet.record(edit self, event: Event, now: Duration) -> Entry {
   }
 
   entry = Entry { number: @last_number + 1, typed_at: now, clock, event: recorded, converts }
+  proof in_play_after_all(@entries, @last_number, entry.number)
   @last_number = entry.number
   @entries.push(entry)
   entry
@@ -199,7 +265,16 @@ pub fn Scoresheet.undo(edit self, number: Int) -> List<Entry> {
   }
 
   removed = @entries.filter(entry => entry.falls_with(number))
+  spec before = @entries
   @entries.retain(entry => not entry.falls_with(number))
+  prove every entry in @entries {
+    playing_time(@entries, entry.typed_at) == playing_time(before, entry.typed_at)
+      and is_in_play(@entries, entry.number) == is_in_play(before, entry.number)
+  } by {
+    undo_keeps_playing_time(before, number, entry.typed_at)
+    undo_keeps_in_play(before, number, entry.number)
+  }
+
   removed
 }
 

@@ -1,0 +1,75 @@
+// Lemmas about playing time.
+part of scoresheet
+
+// Playing time never goes backward.
+pub proof fn playing_time_grows(entries: [Entry], earlier: Duration, later: Duration) {
+  require earlier <= later
+  claim playing_time(entries, earlier) <= playing_time(entries, later)
+
+  if entries.last() is some(last) {
+    playing_time_grows(entries[..entries.size - 1], earlier, later)
+    if earlier <= last.typed_at {
+      playing_time_grows(entries[..entries.size - 1], earlier, last.typed_at)
+    }
+  }
+}
+
+// From one entry until the next, playing time either keeps up with real time or stands still.
+proof fn between_entries(entries: [Entry], number: Int, from: Duration, to: Duration) {
+  require from <= to
+  require every entry in entries {
+    if entry.number <= number { entry.typed_at <= from } else { entry.typed_at > to }
+  }
+
+  claim playing_time(entries, to)
+    == playing_time(entries, from)
+      + if is_in_play(entries, number) { to.micros() - from.micros() } else { 0 }
+
+  if entries.size > 0 {
+    between_entries(entries[..entries.size - 1], number, from, to)
+  }
+}
+
+proof fn before_first_entry(entries: [Entry], time: Duration) {
+  require every entry in entries { entry.typed_at > time }
+  claim playing_time(entries, time) == 0
+
+  if entries.size > 0 { before_first_entry(entries[..entries.size - 1], time) }
+}
+
+proof fn in_play_after_all(entries: [Entry], a: Int, b: Int) {
+  require every entry in entries { (entry.number <= a) == (entry.number <= b) }
+  claim is_in_play(entries, a) == is_in_play(entries, b)
+
+  if entries.size > 0 { in_play_after_all(entries[..entries.size - 1], a, b) }
+}
+
+// An undo doesn't change the playing time before any whistle that it removes.
+proof fn undo_keeps_playing_time(entries: [Entry], undone: Int, time: Duration) {
+  require every entry in entries {
+    if entry.falls_with(undone) and entry.event is :whistle(_) { entry.typed_at >= time }
+  }
+
+  claim playing_time(entries.filter(entry => not entry.falls_with(undone)), time)
+    == playing_time(entries, time)
+
+  if entries.last() is some(last) {
+    undo_keeps_playing_time(entries[..entries.size - 1], undone, time)
+    if last.typed_at <= time {
+      undo_keeps_playing_time(entries[..entries.size - 1], undone, last.typed_at)
+    }
+  }
+}
+
+proof fn undo_keeps_in_play(entries: [Entry], undone: Int, number: Int) {
+  require every entry in entries {
+    if entry.falls_with(undone) and entry.event is :whistle(_) { entry.number > number }
+  }
+
+  claim is_in_play(entries.filter(entry => not entry.falls_with(undone)), number)
+    == is_in_play(entries, number)
+
+  if entries.size > 0 {
+    undo_keeps_in_play(entries[..entries.size - 1], undone, number)
+  }
+}
