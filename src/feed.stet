@@ -1,7 +1,7 @@
 // Decides what followers are told, and when. The feed runs a fixed time behind the scorer, and so
 // anything that's undone within that time leaves no trace.
 import ./clock { MatchClock }
-import ./scoresheet { Entry, Event, Player, Score, Scoresheet }
+import ./scoresheet { Entry, Event, Player, Score, Scoresheet, playing_time, playing_time_grows }
 import ./setup { Side }
 
 pub type News =
@@ -26,6 +26,46 @@ pub type Feed {
 }
   claim 0 <= @published <= @sheet.last_number
   claim @now >= 0s and every entry in @sheet.entries { entry.typed_at <= @now }
+
+  // Followers never believe in a return from a card that has been undone.
+  claim every sin_bin in @announced_returns {
+    any entry in @sheet.entries {
+      entry.number <= @published and is_sin_bin_of(sin_bin, entry, @sheet.sin_bin)
+    }
+  }
+
+spec fn is_sin_bin_of(sin_bin: SinBin, card: Entry, length: Duration) -> Bool {
+  card.number == sin_bin.card
+    and card.event == :card(sin_bin.player, :yellow)
+    and sin_bin.ends == card.clock.played + length
+}
+
+spec fn is_sending_off(entry: Entry, player: Player) -> Bool {
+  entry.event == :card(player, :red) or entry.event == :card(player, :second_yellow)
+}
+
+// Whether this much had really been played by the moment whose wait is just over.
+spec fn Feed.has_reached(self, played: Duration) -> Bool {
+  played.micros() <= playing_time(@sheet.entries, @now - @hold)
+}
+
+// Followers have every entry that has had its wait, and just the returns that have happened.
+pub spec fn Feed.is_up_to_date(self) -> Bool {
+  (every entry in @sheet.entries {
+    if entry.typed_at <= @now - @hold { entry.number <= @published }
+  })
+    and (every sin_bin in @announced_returns { @has_reached(sin_bin.ends) })
+    and every card in @sheet.entries {
+      if card.number <= @published
+          and card.event is :card(player, :yellow)
+          and @has_reached(card.clock.played + @sheet.sin_bin) {
+        (any sin_bin in @announced_returns { sin_bin.card == card.number })
+          or any other in @sheet.entries {
+            other.number <= @published and is_sending_off(other, player)
+          }
+      }
+    }
+}
 
 // The points for one team in the entries that have been published and still stand.
 spec fn Feed.published_points(self, side: Side) -> Int {
@@ -79,20 +119,37 @@ pub fn Feed.next_update(edit self) -> Update? {
     @published == old @published
   }
 
-  // No entry is kept waiting for longer than it has to be.
-  claim if result is none {
+  // No entry or return is kept waiting for longer than it has to be.
+  claim if result is none { @is_up_to_date() }
+
+  // A return is announced only for a yellow card that stands and has been served in playing time.
+  // It has the clock at which the sin bin ended.
+  claim if result is some(update) and update.news is :returned(sin_bin) {
+    @has_reached(sin_bin.ends)
+      and update.clock.played == sin_bin.ends
+      and update.clock.phase is :running
+      and any entry in @sheet.entries {
+        entry.number <= @published and is_sin_bin_of(sin_bin, entry, @sheet.sin_bin)
+      }
+  }
+
+  // Nobody is announced as back once followers know that they're off for good, or if they were sent
+  // off while in the sin bin.
+  claim if result is some(update) and update.news is :returned(sin_bin) {
     every entry in @sheet.entries {
-      if entry.typed_at <= @now - @hold { entry.number <= @published }
+      if is_sending_off(entry, sin_bin.player) {
+        entry.number > @published and entry.clock.played >= sin_bin.ends
+      }
     }
   }
 
-  // A return is announced only for a yellow card that stands and has been served in playing time.
-  claim if result is some(update) and update.news is :returned(sin_bin) {
-    any entry in @sheet.entries {
-      entry.event == :card(sin_bin.player, :yellow)
-        and entry.number <= @published
-        and entry.clock.played + @sheet.sin_bin <= (old self).clock_for_followers().played
-    }
+  // The announced returns are what followers were told, and none is told twice.
+  claim match result?.news {
+    some(:returned(sin_bin)) => @announced_returns == old @announced_returns + [sin_bin]
+      and every other in old @announced_returns { other.card != sin_bin.card }
+    some(:return_withdrawn(sin_bin)) => (old @announced_returns).has(sin_bin)
+      and @announced_returns == (old @announced_returns).filter(other => other != sin_bin)
+    else => @announced_returns == old @announced_returns
   }
 
   score_before = @score()
@@ -148,11 +205,11 @@ pub fn Feed.undo(edit self, number: Int) -> Update? {
 
   score_before = @score()
   removed = @sheet.undo(number)
-  seen = removed.filter(entry => @is_published(entry))
-  if seen.is_empty() { return none }
 
   // The correction of a card covers its return too.
   @announced_returns.retain(sin_bin => sin_bin.card != number)
+  seen = removed.filter(entry => @is_published(entry))
+  if seen.is_empty() { return none }
   Update { clock: @clock_for_followers(), news: :withdrawn(seen), score_before, score: @score() }
 }
 
@@ -160,6 +217,25 @@ fn Feed.score(self) -> Score { @sheet.score_through(@published) }
 
 // How far the feed has got. It doesn't pass an entry until that has been published.
 fn Feed.clock_for_followers(self) -> MatchClock {
+  claim @has_reached(result.played)
+  claim every entry in @sheet.entries {
+    if entry.number > @published { result.played <= entry.clock.played }
+  }
+
+  prove every entry in @sheet.entries {
+    if entry.typed_at <= @now - @hold { @has_reached(entry.clock.played) }
+  } by {
+    playing_time_grows(@sheet.entries, entry.typed_at, @now - @hold)
+  }
+
+  prove every entry in @sheet.entries {
+    if entry.typed_at > @now - @hold {
+      playing_time(@sheet.entries, @now - @hold) <= entry.clock.played.micros()
+    }
+  } by {
+    playing_time_grows(@sheet.entries, @now - @hold, entry.typed_at)
+  }
+
   if @next_ready_entry() is some(entry) { entry.clock } else { @sheet.clock_at(@now - @hold) }
 }
 

@@ -74,6 +74,12 @@ pub type Scoresheet {
     (entry.clock.phase is :running) == is_in_play(@entries, entry.number)
   }
 
+  claim every a in @entries {
+    every b in @entries {
+      if a.number < b.number { a.clock.played <= b.clock.played }
+    }
+  }
+
 // The microseconds of play up to a time: all the real time from each kick-off or restart to the
 // next whistle. It doesn't read the entries' clocks, since it's what they're judged by.
 pub spec fn playing_time(entries: [Entry], time: Duration) -> Int {
@@ -154,7 +160,20 @@ pub fn Scoresheet.clock_at(self, time: Duration) -> MatchClock {
 
 // The clock as it first reached this playing time, which has to be after a kick-off.
 pub fn Scoresheet.clock_when_played(self, played: Duration) -> MatchClock {
+  claim result.played == played
+
+  // A time that ends on a whistle belongs to the play before the whistle.
+  claim every time: Duration {
+    if playing_time(@entries, time) >= played.micros() { result.phase is :running }
+  }
+
   entry = @entries.last_where(entry => entry.clock.played < played) else panic("play has begun")
+  prove every time: Duration {
+    if playing_time(@entries, time) >= played.micros() { entry.clock.phase is :running }
+  } by {
+    reached_in_play(self, entry, played, time)
+  }
+
   MatchClock { ..entry.clock, played }
 }
 
@@ -201,6 +220,10 @@ pub fn Scoresheet.record(edit self, event: Event, now: Duration) -> Entry {
 
   entry = Entry { number: @last_number + 1, typed_at: now, clock, event: recorded, converts }
   proof in_play_after_all(@entries, @last_number, entry.number)
+  prove every other in @entries { other.clock.played <= clock.played } by {
+    playing_time_grows(@entries, other.typed_at, now)
+  }
+
   @last_number = entry.number
   @entries.push(entry)
   entry

@@ -18,7 +18,7 @@ pub proof fn playing_time_grows(entries: [Entry], earlier: Duration, later: Dura
 proof fn between_entries(entries: [Entry], number: Int, from: Duration, to: Duration) {
   require from <= to
   require every entry in entries {
-    if entry.number <= number { entry.typed_at <= from } else { entry.typed_at > to }
+    if entry.number <= number { entry.typed_at <= from } else { entry.typed_at >= to }
   }
 
   claim playing_time(entries, to)
@@ -71,5 +71,26 @@ proof fn undo_keeps_in_play(entries: [Entry], undone: Int, number: Int) {
 
   if entries.size > 0 {
     undo_keeps_in_play(entries[..entries.size - 1], undone, number)
+  }
+}
+
+// The clock was running after the last entry that came before a playing time was reached.
+proof fn reached_in_play(sheet: Scoresheet, entry: Entry, played: Duration, time: Duration) {
+  require sheet.entries.has(entry) and entry.clock.played < played
+  require every other in sheet.entries {
+    if other.number > entry.number { other.clock.played >= played }
+  }
+
+  require playing_time(sheet.entries, time) >= played.micros()
+  claim entry.clock.phase is :running
+
+  if sheet.entries.first_where(other => other.number > entry.number) is some(next) {
+    if next.typed_at > entry.typed_at {
+      between_entries(sheet.entries, entry.number, entry.typed_at, next.typed_at)
+    }
+  } else if time >= entry.typed_at {
+    between_entries(sheet.entries, entry.number, entry.typed_at, time)
+  } else {
+    playing_time_grows(sheet.entries, time, entry.typed_at)
   }
 }
