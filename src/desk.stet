@@ -1,7 +1,7 @@
 // The scorer's desk: takes typed lines and the time, and gives back the lines to print.
 import printf
 import ./clock { Phase, format_time, parse_time }
-import ./feed { Feed }
+import ./feed { Feed, Update }
 import ./scoresheet { Entry, Event, Refusal }
 import ./setup { Setup }
 import ./shorthand { Command, Typo }
@@ -17,25 +17,59 @@ pub type Desk {
   was_last_line_refused: Bool = false,
   pub readonly has_refused_any: Bool = false,
 }
+  // The sin bin that followers read about is the one that's timed.
+  claim @feed.sheet.sin_bin == @setup.sin_bin
 
 pub fn Desk.new(take setup: Setup, hold: Duration) -> Desk {
+  claim result.feed.hold == hold and identical(result.setup, old setup)
+
   Desk { feed: Feed.new(setup.sin_bin, hold), setup }
 }
 
-pub fn Desk.take_outputs(edit self) -> List<Output> { replace(edit @outputs, []) }
+pub fn Desk.take_outputs(edit self) -> List<Output> {
+  claim result == old @outputs and @outputs.is_empty()
+
+  replace(edit @outputs, [])
+}
 
 pub fn Desk.advance_to(edit self, now: Duration) {
+  claim @feed.now == now and @feed.hold == old @feed.hold and @feed.is_up_to_date()
+
   @feed.advance_to(now)
   @publish_due()
 }
 
 // No undo can come once the input has ended, so nothing has to wait any longer.
 pub fn Desk.finish(edit self) {
+  claim identical(@feed.sheet, old @feed.sheet)
+  claim every entry in @feed.sheet.entries { @feed.is_published(entry) }
+
+  // Followers get the match up to the moment when the input ended, and no further.
+  claim @feed.now - @feed.hold == old @feed.now and @feed.is_up_to_date()
+
   @feed.stop_waiting()
   @publish_due()
 }
 
 pub fn Desk.enter(edit self, line: Str) {
+  claim @feed.now == old @feed.now and @feed.hold == old @feed.hold
+  claim if (old @feed).is_up_to_date() { @feed.is_up_to_date() }
+
+  // An entry or a numbered undo is always tried as it was typed, whatever came before it.
+  claim after shorthand.parse returned :record(typed) { Feed.record(event: typed) called }
+  claim after shorthand.parse returned :undo(asked) { Feed.undo(number: asked) called }
+
+  // A line undoes at most what it asks for, and every correction that results is published.
+  claim Feed.undo.calls.size <= 1
+  claim before Feed.undo(feed, number) {
+    any shorthand.parse returned command {
+      command == :undo(number)
+        or (command is :undo_latest and feed.sheet.entries.last()?.number == number)
+    }
+  }
+
+  claim after Feed.undo returned some(correction) { Desk.publish(update: correction) called }
+
   if is_blank_or_comment(line) { return }
   @run(shorthand.parse(line, @setup)) catch failure {
     reason = match failure {
@@ -74,8 +108,17 @@ fn Desk.refuse(edit self, line: Str, reason: Str) {
 
 fn Desk.note(edit self, text: Str) { @outputs.push(:note(text)) }
 
+fn Desk.publish(edit self, update: Update) {
+  claim @outputs == old @outputs + [:update(update_line(update, @setup))]
+
+  @outputs.push(:update(update_line(update, @setup)))
+}
+
 fn Desk.publish_due(edit self) {
-  while @feed.next_update() is some(update) { @outputs.push(:update(update_line(update, @setup))) }
+  claim @feed.is_up_to_date()
+  claim after Feed.next_update returned some(due) { Desk.publish(update: due) called }
+
+  while @feed.next_update() is some(update) { @publish(update) }
 }
 
 fn Desk.run(edit self, command: Command) {
@@ -119,7 +162,7 @@ fn Desk.undo(edit self, number: Int) {
     @note("{outcome} {numbered(entry, @setup)}")
   }
 
-  if correction is some(update) { @outputs.push(:update(update_line(update, @setup))) }
+  if correction is some(update) { @publish(update) }
 }
 
 fn Desk.show_status(edit self) {

@@ -5,7 +5,7 @@ import sockets
 import streams
 import system
 import tasks
-import ./desk { Desk }
+import ./desk { Desk, Output }
 import ./setup { Draft, Setup }
 
 // How often the feed is checked while nothing is being typed.
@@ -45,8 +45,20 @@ fn read_setup(files: [cli.File]) -> Setup {
   draft.finish() catch problem { fail Failure.bad_input(problem.message) }
 }
 
+spec fn for_followers(outputs: [Output]) -> [u8] {
+  outputs.flat_map(output => if output is :update(text) { "{text}\n".bytes } else { [] })
+}
+
 fn print_outputs(edit desk: Desk) {
-  for output in desk.take_outputs() {
+  // Standard output gets each update once and in order, and none of the scorer's notes.
+  claim if succeeds {
+    any Desk.take_outputs returned taken { io.printed() == for_followers(taken) }
+  }
+
+  outputs = desk.take_outputs()
+  for done, output in outputs {
+    invariant io.printed() == for_followers(outputs[..done])
+
     match output {
       :note(text) => io.print_error("  > {text}")
       :update(text) => io.write_stdout("{text}\n") catch e {
@@ -98,6 +110,10 @@ fn read_entries(edit desk: Desk, options: Options) {
 }
 
 fn run(options: Options) -> u8 {
+  claim before Desk.new(_, hold) { hold == options.hold }
+  claim if succeeds { Desk.finish called }
+  claim after read_entries failed :bad_input(_) { Desk.finish called }
+
   var desk = Desk.new(read_setup(options.files), options.hold)
   read_entries(edit desk, options) catch e {
     if e is :bad_input(_) { finish(edit desk) }
