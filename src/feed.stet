@@ -107,11 +107,14 @@ pub fn Feed.is_published(self, entry: Entry) -> Bool { entry.number <= @publishe
 // Returns the next update that's due. Call it until it returns none.
 pub fn Feed.next_update(edit self) -> Update? {
   claim identical(@sheet, old @sheet)
-  claim if result is some(update) { @adds_up_to(update.score) }
+  claim if result is some(update) {
+    (old self).adds_up_to(update.score_before) and @adds_up_to(update.score)
+  }
 
   // An entry is published only once it has waited, and none is skipped or repeated.
   claim if result is some(update) and update.news is :happened(entry) {
     @sheet.entries.has(entry)
+      and update.clock == entry.clock
       and entry.typed_at <= @now - @hold
       and old @published < entry.number == @published
       and every other in @sheet.entries { not (old @published < other.number < entry.number) }
@@ -185,7 +188,9 @@ pub fn Feed.undo(edit self, number: Int) -> Update? {
     every entry in @sheet.entries { entry.number != number }
   }
 
-  claim if succeeds and result is some(update) { @adds_up_to(update.score) }
+  claim if succeeds and result is some(update) {
+    (old self).adds_up_to(update.score_before) and @adds_up_to(update.score)
+  }
 
   // A published entry never disappears without a correction that names it.
   claim if succeeds {

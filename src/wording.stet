@@ -4,7 +4,20 @@ import ./feed { News, Update }
 import ./scoresheet { Card, Entry, Player, Score }
 import ./setup { Setup, Side }
 
+spec fn written_score(score: Score, setup: Setup) -> [u8] {
+  "{setup.home.name} {score.home}, {setup.away.name} {score.away}".bytes
+}
+
 pub fn update_line(update: Update, setup: Setup) -> Text {
+  // A line is the clock, the news, any word on the lead, and each team's name with its own points.
+  claim result.bytes
+    == "[{clock_label(update.clock)}] ".bytes
+      + news_sentences(update.news, update.clock, setup).join(". ").bytes
+      + (if lead_sentence(update, setup) is some(lead) { ". {lead}".bytes } else { [] })
+      + ". ".bytes
+      + written_score(update.score, setup)
+      + ".".bytes
+
   var sentences = news_sentences(update.news, update.clock, setup)
   if lead_sentence(update, setup) is some(sentence) { sentences.push(sentence) }
   sentences.push(score_text(update.score, setup))
@@ -76,6 +89,10 @@ fn news_sentences(news: News, clock: MatchClock, setup: Setup) -> List<Text> {
 }
 
 fn entry_sentences(entry: Entry, setup: Setup) -> List<Text> {
+  claim if entry.event is :card(_, :yellow) and entry.clock.phase is not :full_time {
+    result.last() == "Off for {format_time(setup.sin_bin)} of playing time"
+  }
+
   is_late = entry.event is not :whistle(_) and entry.clock.phase is :interval | :full_time
   first = "{if is_late { "Late entry: " } else { "" }}{headline(entry, setup)}"
   if entry.clock.phase is :full_time { return [first] }
@@ -88,6 +105,19 @@ fn entry_sentences(entry: Entry, setup: Setup) -> List<Text> {
 
 // Mentions a change of lead, or once the match is over, the result.
 fn lead_sentence(update: Update, setup: Setup) -> Text? {
+  spec margin = update.score.home - update.score.away
+  spec margin_before = update.score_before.home - update.score_before.away
+  spec ahead = if margin > 0 { setup.home.name } else { setup.away.name }
+  claim if update.clock.phase is :full_time {
+    result == if margin == 0 { "It's a draw" } else { "{ahead} win" }
+  } else if margin * margin_before > 0 or margin == margin_before {
+    result is none
+  } else if margin == 0 {
+    result == "The scores are level"
+  } else {
+    result == if update.news is :withdrawn(_) { "{ahead} lead" } else { "{ahead} take the lead" }
+  }
+
   is_over = update.clock.phase is :full_time
   if not is_over and leader(update.score) == leader(update.score_before) { return none }
   side = leader(update.score)
