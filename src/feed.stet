@@ -27,6 +27,11 @@ pub type Feed {
   claim 0 <= @published <= @sheet.last_number
   claim @now >= 0s and every entry in @sheet.entries { entry.typed_at <= @now }
 
+  // Nothing that's published is still within its wait.
+  claim @hold >= 0s and every entry in @sheet.entries {
+    if entry.number <= @published { entry.typed_at <= @now - @hold }
+  }
+
   // Followers never believe in a return from a card that has been undone.
   claim every sin_bin in @announced_returns {
     any entry in @sheet.entries {
@@ -83,6 +88,8 @@ spec fn Feed.adds_up_to(self, score: Score) -> Bool {
 }
 
 pub fn Feed.new(sin_bin: Duration, hold: Duration) -> Feed {
+  require hold >= 0s
+
   Feed { sheet: Scoresheet.new(sin_bin), hold }
 }
 
@@ -186,6 +193,16 @@ pub fn Feed.undo(edit self, number: Int) -> Update? {
   claim if fails { identical(self, old self) }
   claim if succeeds {
     every entry in @sheet.entries { entry.number != number }
+  }
+
+  // Nothing else is lost, except the conversion of an undone try and the return from an undone
+  // card.
+  claim every entry in old @sheet.entries {
+    @sheet.entries.has(entry) or entry.number == number or entry.converts == number
+  }
+
+  claim every sin_bin in old @announced_returns {
+    @announced_returns.has(sin_bin) or sin_bin.card == number
   }
 
   claim if succeeds and result is some(update) {

@@ -42,11 +42,18 @@ pub type Scoresheet {
   }
 
   // Every conversion has an earlier try by the same team, which still stands.
-  claim every kick in @entries { (kick.converts is not none) == kick.event.is_conversion() }
+  claim every kick in @entries {
+    (kick.converts is not none)
+      == (kick.event is :score(scoring) and scoring.method.kind is :conversion)
+  }
+
   claim every kick in @entries {
     if kick.converts is some(number) and kick.event is :score(scoring) {
       number < kick.number and any entry in @entries {
-        entry.number == number and entry.event.is_try_for(scoring.side)
+        entry.number == number
+          and entry.event is :score(touchdown)
+          and touchdown.method.kind is :convertible
+          and touchdown.side == scoring.side
       }
     }
   }
@@ -111,10 +118,6 @@ spec fn is_in_play(entries: [Entry], number: Int) -> Bool {
 }
 
 pub fn Scoresheet.new(sin_bin: Duration) -> Scoresheet { Scoresheet { sin_bin } }
-
-fn Event.is_conversion(self) -> Bool {
-  self is :score(scoring) and scoring.method.kind is :conversion
-}
 
 fn Event.is_try_for(self, side: Side) -> Bool {
   self is :score(scoring) and scoring.method.kind is :convertible and scoring.side == side
@@ -187,6 +190,15 @@ pub fn Scoresheet.record(edit self, event: Event, now: Duration) -> Entry {
   }
 
   claim if succeeds { result.typed_at == now }
+
+  // What's recorded is what was typed, except that the sheet decides which yellow card it is.
+  claim if succeeds {
+    if event is :card(player, :yellow | :second_yellow) {
+      result.event is :card(carded, :yellow | :second_yellow) and carded == player
+    } else {
+      result.event == event
+    }
+  }
 
   // Nobody scores while sent off, or before serving the whole sin bin in playing time.
   claim if succeeds and event is :score(scoring) and scoring.shirt is some(shirt) {
