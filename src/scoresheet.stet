@@ -146,10 +146,7 @@ pub fn Scoresheet.clock_at(self, time: Duration) -> MatchClock {
     (result.phase is :running) == is_in_play(@entries, @last_number)
   }
 
-  entry = @entries.last_where(entry => entry.typed_at <= time) else {
-    proof before_first_entry(@entries, time)
-    return MatchClock {}
-  }
+  entry = @entries.last_where(entry => entry.typed_at <= time) else return MatchClock {}
 
   proof between_entries(@entries, entry.number, entry.typed_at, time)
   prove if every other in @entries { other.typed_at <= time } {
@@ -232,9 +229,7 @@ pub fn Scoresheet.record(edit self, event: Event, now: Duration) -> Entry {
 
   entry = Entry { number: @last_number + 1, typed_at: now, clock, event: recorded, converts }
   proof in_play_after_all(@entries, @last_number, entry.number)
-  prove every other in @entries { other.clock.played <= clock.played } by {
-    playing_time_grows(@entries, other.typed_at, now)
-  }
+  prove every other in @entries { other.clock.played <= clock.played }
 
   @last_number = entry.number
   @entries.push(entry)

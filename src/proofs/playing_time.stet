@@ -30,13 +30,6 @@ proof fn between_entries(entries: [Entry], number: Int, from: Duration, to: Dura
   }
 }
 
-proof fn before_first_entry(entries: [Entry], time: Duration) {
-  require every entry in entries { entry.typed_at > time }
-  claim playing_time(entries, time) == 0
-
-  if entries.size > 0 { before_first_entry(entries[..entries.size - 1], time) }
-}
-
 proof fn in_play_after_all(entries: [Entry], a: Int, b: Int) {
   require every entry in entries { (entry.number <= a) == (entry.number <= b) }
   claim is_in_play(entries, a) == is_in_play(entries, b)
