@@ -87,6 +87,25 @@ pub type Scoresheet {
     }
   }
 
+  // An entry's half is the number of kick-offs so far, and it counts from the latest of them.
+  claim every entry in @entries {
+    entry.clock.half == @entries.count(other => is_kick_off_by(other, entry.number))
+  }
+
+  claim every entry in @entries {
+    every start in @entries {
+      if is_kick_off_by(start, entry.number) {
+        start.clock.half < entry.clock.half
+          or (start.clock.half == entry.clock.half
+            and entry.clock.played_before_half == start.clock.played)
+      }
+    }
+  }
+
+spec fn is_kick_off_by(entry: Entry, number: Int) -> Bool {
+  entry.event is :whistle(:kick_off) and entry.number <= number
+}
+
 // The microseconds of play up to a time: all the real time from each kick-off or restart to the
 // next whistle. It doesn't read the entries' clocks, since it's what they're judged by.
 pub spec fn playing_time(entries: [Entry], time: Duration) -> Int {
@@ -303,6 +322,12 @@ pub fn Scoresheet.undo(edit self, number: Int) -> List<Entry> {
   } by {
     undo_keeps_playing_time(before, number, entry.typed_at)
     undo_keeps_in_play(before, number, entry.number)
+  }
+
+  prove every entry in @entries {
+    entry.clock.half == @entries.count(other => is_kick_off_by(other, entry.number))
+  } by {
+    undo_keeps_half(before, number, entry.number)
   }
 
   removed

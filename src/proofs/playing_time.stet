@@ -67,6 +67,19 @@ proof fn undo_keeps_in_play(entries: [Entry], undone: Int, number: Int) {
   }
 }
 
+proof fn undo_keeps_half(entries: [Entry], undone: Int, number: Int) {
+  require every entry in entries {
+    if entry.falls_with(undone) { not is_kick_off_by(entry, number) }
+  }
+
+  claim entries
+      .filter(entry => not entry.falls_with(undone))
+      .count(entry => is_kick_off_by(entry, number))
+    == entries.count(entry => is_kick_off_by(entry, number))
+
+  if entries.size > 0 { undo_keeps_half(entries[..entries.size - 1], undone, number) }
+}
+
 // The clock was running after the last entry that came before a playing time was reached.
 proof fn reached_in_play(sheet: Scoresheet, entry: Entry, played: Duration, time: Duration) {
   require sheet.entries.has(entry) and entry.clock.played < played
