@@ -50,22 +50,39 @@ tournament, but one file will do:
     3 Nemani Tabua
 
 ## What's proved, and what's tested
-Proved:
-- The score that an update carries is the sum of the published scoring entries that still stand.
-- Every standing conversion has an earlier, standing try by the same team, and no try has two.
-- An entry is published only after its wait, in order, and at most once. When the feed reports that
-  nothing is due, no entry that has had its wait is left unpublished.
-- An undo never removes a published entry without a correction that names it, and a correction names
-  no entry that was still waiting.
-- A score is never recorded for a player who has been sent off, or who has yet to serve the whole sin
-  bin by the match clock. A return is announced only for a standing yellow card that has been served.
-- One step of the match clock adds time only while it's running, and no whistle adds or loses any.
+Proved, for any entries, undos, wait and sin bin:
+- **The score.** An update's score is the sum of the published scoring entries that still stand, and
+  its line ends with each team's name and points. It mentions the lead just when that has changed,
+  and names the right team. A line that's marked full time gives the result.
+- **Conversions.** Every standing conversion has an earlier, standing try by the same team, and no try
+  has two.
+- **The clock.** An entry's playing time is the real time from each standing kick-off or restart to
+  the next whistle, added up. Its half is the number of kick-offs so far, and counts from the latest.
+- **The sin bin.** A score is never recorded for a player who has been sent off, or who has yet to
+  serve the whole sin bin in playing time. The length that followers read is the one that's timed.
+- **Returns.** Each served yellow card gets one return, with the playing time at which it was served,
+  unless the player was sent off first. Nobody is announced as back before then, or after followers
+  have been told of the sending-off. A return that an undo makes early is taken back.
+- **The wait.** An entry is published only after the wait that `--hold` gives, in order, and at most
+  once. Whenever the time moves on or a line is entered, everything that's due is published. The end
+  of the input ends the wait: every standing entry is then published, and no playing time is added.
+- **Undo.** A numbered undo is always tried, whatever came before it. It removes just that entry and
+  its conversion. A published entry never goes without a correction that names it, and a correction
+  names no entry that was still waiting.
+- **Printing.** The desk puts each of these updates and corrections into its queue. Standard output
+  gets the updates that are taken from the queue, in order, and none of the scorer's notes.
 
-Tested against a slow model, on random matches: that valid entries and undos are accepted, that a
-conversion comes straight after its try, working out the match clock from the entries, and that every
-return is announced, or taken back when it should be.
+The proofs start from a setup and keystrokes that have been read, and from the time that the desk is
+given. They don't say that a valid entry is accepted, or that the queue is printed promptly. Of a
+line's words, they cover only the score, the lead and where the sin bin's length comes from.
 
-Tested by examples: reading the files and the keystrokes, the wording (lead changes, and how the score
-is printed), the live timing, signals and exit codes.
+Tested against a slow model, on random matches in whole seconds, through the desk, a replay and a live
+run: every line that followers get, word for word, and when it comes. That includes the names, how a
+time is written, the half of a return, the clock of a correction, which entries and undos are
+accepted, and that a conversion comes straight after its try.
 
-Checked at run time: that time never goes backward, and that no sum overflows.
+Tested by examples: mistakes in the files and the keystrokes, the scorer's notes, signals, exit codes,
+and a match of 10,000 lines.
+
+Checked at run time: that time never goes backward, that the wait isn't negative, that a shirt number
+that's printed is in the squad, and that no sum overflows.
