@@ -73,8 +73,8 @@ Proved, for any entries, undos, wait and sin bin:
   gets the updates that are taken from the queue, in order, and none of the scorer's notes.
 
 The proofs start from a setup and keystrokes that have been read, and from the time that the desk is
-given. They don't say that a valid entry is accepted, or that the queue is printed promptly. Of a
-line's words, they cover only the score, the lead and where the sin bin's length comes from.
+given. They don't say that a valid entry is accepted, or that all of the queue is taken, and promptly.
+Of a line's words, they cover only the score, the lead and where the sin bin's length comes from.
 
 Tested against a slow model, on random matches in whole seconds, through the desk, a replay and a live
 run: every line that followers get, word for word, and when it comes. That includes the names, how a

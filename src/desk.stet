@@ -56,6 +56,7 @@ pub fn Desk.enter(edit self, line: Str) {
   claim if (old @feed).is_up_to_date() { @feed.is_up_to_date() }
 
   // An entry or a numbered undo is always tried as it was typed, whatever came before it.
+  claim is_blank_or_comment(line) or shorthand.parse(line: line) called
   claim after shorthand.parse returned :record(typed) { Feed.record(event: typed) called }
   claim after shorthand.parse returned :undo(asked) { Feed.undo(number: asked) called }
 
@@ -86,6 +87,9 @@ pub fn Desk.enter(edit self, line: Str) {
 
 // Takes a line such as "1:12 N7T", which begins with the real time at which it was typed.
 pub fn Desk.enter_timed(edit self, line: Str) {
+  claim @feed.hold == old @feed.hold
+  claim if (old @feed).is_up_to_date() { @feed.is_up_to_date() }
+
   if is_blank_or_comment(line) { return }
   text = line.trim().replace("\t", " ")
   (stamp, keys) = text.cut(' ')

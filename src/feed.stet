@@ -153,6 +153,13 @@ pub fn Feed.next_update(edit self) -> Update? {
     }
   }
 
+  // A return is taken back only if the match, as far as followers have it, hasn't got that far.
+  claim if result is some(update) and update.news is :return_withdrawn(sin_bin) {
+    not @has_reached(sin_bin.ends) or any entry in @sheet.entries {
+      entry.number > @published and entry.clock.played < sin_bin.ends
+    }
+  }
+
   // The announced returns are what followers were told, and none is told twice.
   claim match result?.news {
     some(:returned(sin_bin)) => @announced_returns == old @announced_returns + [sin_bin]

@@ -6,6 +6,7 @@ import streams
 import system
 import tasks
 import ./desk { Desk, Output }
+import ./feed { Feed }
 import ./setup { Draft, Setup }
 
 // How often the feed is checked while nothing is being typed.
@@ -105,6 +106,9 @@ fn replay(edit desk: Desk) {
 }
 
 fn read_entries(edit desk: Desk, options: Options) {
+  // The wait isn't cut short while an undo can still come.
+  claim Feed.stop_waiting never called
+
   if options.replay { return replay(edit desk) }
   sockets.receive_signals([:int, :term, :hup], signals => follow_live(edit desk, signals))
 }
