@@ -180,3 +180,12 @@ test "followers get the file's sin bin, in the card and in the return" with scen
         + "Namatakula 0, Votua 0.\n"
   })
 }
+
+test "undoing a red card after full time leaves followers with the result" with scenarios {
+  with_tool(() => {
+    keys = "0:00 K\n0:10 N7Y\n0:30 N7R\n5:00 VT\n7:00 F\n8:00 U3\n"
+    expect run_command("match --replay", input: keys).stdout.lines().last()
+      == "[Full time] Late entry: Waisea Koroi (Namatakula) came back from the sin bin "
+        + "(1st half, 2:10). Votua win. Namatakula 0, Votua 5."
+  })
+}
