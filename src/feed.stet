@@ -87,6 +87,16 @@ spec fn Feed.adds_up_to(self, score: Score) -> Bool {
   score.home == @published_points(:home) and score.away == @published_points(:away)
 }
 
+// Whether a clock is no earlier than any entry that followers have, and so goes with their score.
+spec fn Feed.is_current(self, clock: MatchClock) -> Bool {
+  every entry in @sheet.entries {
+    if entry.number <= @published {
+      entry.clock.played <= clock.played
+        and (entry.event is not :whistle(:full_time) or clock.phase is :full_time)
+    }
+  }
+}
+
 pub fn Feed.new(sin_bin: Duration, hold: Duration) -> Feed {
   require hold >= 0s
 
@@ -117,6 +127,8 @@ pub fn Feed.next_update(edit self) -> Update? {
   claim if result is some(update) {
     (old self).adds_up_to(update.score_before) and @adds_up_to(update.score)
   }
+
+  claim if result is some(update) { @is_current(update.clock) }
 
   // An entry is published only once it has waited, and none is skipped or repeated.
   claim if result is some(update) and update.news is :happened(entry) {
@@ -215,6 +227,8 @@ pub fn Feed.undo(edit self, number: Int) -> Update? {
   claim if succeeds and result is some(update) {
     (old self).adds_up_to(update.score_before) and @adds_up_to(update.score)
   }
+
+  claim if succeeds and result is some(update) { @is_current(update.clock) }
 
   // A published entry never disappears without a correction that names it.
   claim if succeeds {

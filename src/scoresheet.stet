@@ -36,6 +36,7 @@ pub type Scoresheet {
   pub readonly entries: List<Entry> = [],
   pub readonly last_number: Int = 0,
 }
+  claim @sin_bin > 0s
   claim @last_number >= 0 and every entry in @entries { 1 <= entry.number <= @last_number }
   claim every i in 0..@entries.size {
     every j in 0..i { @entries[j].number < @entries[i].number }
@@ -84,6 +85,15 @@ pub type Scoresheet {
   claim every a in @entries {
     every b in @entries {
       if a.number < b.number { a.clock.played <= b.clock.played }
+    }
+  }
+
+  // Nothing moves the clock after the final whistle.
+  claim every end in @entries {
+    every entry in @entries {
+      if end.event is :whistle(:full_time) and end.number <= entry.number {
+        entry.clock.phase is :full_time and entry.clock.played == end.clock.played
+      }
     }
   }
 
@@ -136,7 +146,11 @@ spec fn is_in_play(entries: [Entry], number: Int) -> Bool {
   is_in_play(entries[..entries.size - 1], number)
 }
 
-pub fn Scoresheet.new(sin_bin: Duration) -> Scoresheet { Scoresheet { sin_bin } }
+pub fn Scoresheet.new(sin_bin: Duration) -> Scoresheet {
+  require sin_bin > 0s
+
+  Scoresheet { sin_bin }
+}
 
 fn Event.is_try_for(self, side: Side) -> Bool {
   self is :score(scoring) and scoring.method.kind is :convertible and scoring.side == side
