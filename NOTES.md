@@ -6,9 +6,6 @@
   letter. The price: to change the kicker of an old conversion, the scorer retypes the try too.
 - **Should a match survive a restart?** SPEC.md asks for a filter, so nothing is saved. If the
   laptop dies, the match has to be typed again.
-- **Should a return be announced long after it happened?** Undoing a red card that was shown in the
-  sin bin brings back the return. If the sin bin is over, it's announced at once, with its own earlier
-  clock and the latest score. That can be after full time, and then the last line has no result.
 
 ## Rules that must always hold
 1. The score in an update is the sum of the scoring entries that have been published and still stand.
@@ -17,6 +14,8 @@
 4. Nothing is published before its wait is over, so an entry that's undone in time is never seen.
 5. Undoing something that's been published always produces a correction.
 6. Every entry that stands is published, once, in the order it was typed.
+7. No update's clock is earlier than a published entry that still stands, so every line after the
+   final whistle gives the result.
 
 ## Other rules
 - The feed runs the length of the wait behind the scorer, returns included. An update has the match
@@ -34,6 +33,8 @@
 - A shirt number that isn't in the squad is refused, and so is a score by a player who is off.
 - A second yellow card sends the player off for good, and has to be undone before the first can be. A
   player in the sin bin can get a red card, which cancels the return, but not another yellow.
+- Undoing that red card brings back the return. If followers have heard of later play, it's a late
+  entry, with the feed's present clock and the time of the return in brackets.
 - A sin bin that ends exactly on a whistle ends in the play before it, and the return is announced first.
 - The sin bin is 2:00 unless a file sets it.
 - Keys may be in either case. Blank lines, and lines that start with #, are skipped.

@@ -53,7 +53,8 @@ tournament, but one file will do:
 Proved, for any entries, undos, wait and sin bin:
 - **The score.** An update's score is the sum of the published scoring entries that still stand, and
   its line ends with each team's name and points. It mentions the lead just when that has changed,
-  and names the right team. A line that's marked full time gives the result.
+  and names the right team. Its clock is no earlier than any of those entries, and every line after a
+  standing final whistle gives the result.
 - **Conversions.** Every standing conversion has an earlier, standing try by the same team, and no try
   has two.
 - **The clock.** An entry's playing time is the real time from each standing kick-off or restart to

@@ -8,6 +8,8 @@ pub type News =
   | happened(Entry)
   | withdrawn(List<Entry>)
   | returned(SinBin)
+  // An undone red card had hidden it, and play has moved on.
+  | returned_earlier(SinBin, MatchClock)
   | return_withdrawn(SinBin)  // An undo has set the clock back to before the return.
 
 // `card` is the yellow card's entry number, and `ends` is a playing time.
@@ -43,6 +45,15 @@ spec fn is_sin_bin_of(sin_bin: SinBin, card: Entry, length: Duration) -> Bool {
   card.number == sin_bin.card
     and card.event == :card(sin_bin.player, :yellow)
     and sin_bin.ends == card.clock.played + length
+}
+
+// The return that an update announces, and the clock that it gives for it.
+spec fn return_in(update: Update) -> (SinBin, MatchClock)? {
+  match update.news {
+    :returned(sin_bin) => (sin_bin, update.clock)
+    :returned_earlier(sin_bin, clock) => (sin_bin, clock)
+    :happened(_) | :withdrawn(_) | :return_withdrawn(_) => none
+  }
 }
 
 spec fn is_sending_off(entry: Entry, player: Player) -> Bool {
@@ -146,10 +157,10 @@ pub fn Feed.next_update(edit self) -> Update? {
 
   // A return is announced only for a yellow card that stands and has been served in playing time.
   // It has the clock at which the sin bin ended.
-  claim if result is some(update) and update.news is :returned(sin_bin) {
+  claim if result is some(update) and return_in(update) is some((sin_bin, ended)) {
     @has_reached(sin_bin.ends)
-      and update.clock.played == sin_bin.ends
-      and update.clock.phase is :running
+      and ended.played == sin_bin.ends
+      and ended.phase is :running
       and any entry in @sheet.entries {
         entry.number <= @published and is_sin_bin_of(sin_bin, entry, @sheet.sin_bin)
       }
@@ -157,7 +168,7 @@ pub fn Feed.next_update(edit self) -> Update? {
 
   // Nobody is announced as back once followers know that they're off for good, or if they were sent
   // off while in the sin bin.
-  claim if result is some(update) and update.news is :returned(sin_bin) {
+  claim if result is some(update) and return_in(update) is some((sin_bin, _)) {
     every entry in @sheet.entries {
       if is_sending_off(entry, sin_bin.player) {
         entry.number > @published and entry.clock.played >= sin_bin.ends
@@ -174,7 +185,8 @@ pub fn Feed.next_update(edit self) -> Update? {
 
   // The announced returns are what followers were told, and none is told twice.
   claim match result?.news {
-    some(:returned(sin_bin)) => @announced_returns == old @announced_returns + [sin_bin]
+    some(:returned(sin_bin) | :returned_earlier(sin_bin, _)) => @announced_returns
+        == old @announced_returns + [sin_bin]
       and every other in old @announced_returns { other.card != sin_bin.card }
     some(:return_withdrawn(sin_bin)) => (old @announced_returns).has(sin_bin)
       and @announced_returns == (old @announced_returns).filter(other => other != sin_bin)
@@ -185,7 +197,7 @@ pub fn Feed.next_update(edit self) -> Update? {
   (clock, news) = try @next_news()
   match news {
     :happened(entry) => @published = entry.number
-    :returned(sin_bin) => @announced_returns.push(sin_bin)
+    :returned(sin_bin) | :returned_earlier(sin_bin, _) => @announced_returns.push(sin_bin)
     :return_withdrawn(sin_bin) => @announced_returns.retain(other => other != sin_bin)
     :withdrawn(_) => panic("only an undo withdraws entries")
   }
@@ -200,7 +212,14 @@ fn Feed.next_news(self) -> (MatchClock, News)? {
   }
 
   if @next_return() is some(sin_bin) and sin_bin.ends <= clock.played {
-    return (@sheet.clock_when_played(sin_bin.ends), :returned(sin_bin))
+    ended = @sheet.clock_when_played(sin_bin.ends)
+    is_late =
+      @sheet.entries.any(entry => @is_published(entry) and entry.clock.played >= sin_bin.ends)
+    return if is_late {
+      (clock, :returned_earlier(sin_bin, ended))
+    } else {
+      (ended, :returned(sin_bin))
+    }
   }
 
   (clock, :happened(try @next_ready_entry()))

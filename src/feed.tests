@@ -113,6 +113,18 @@ test "a red card cancels the return, unless it's undone" {
   expect feed.undo(3) is not none and feed.news_at(1h) == [:returned(served)]
 }
 
+test "a return that a red card hid is late, once followers have heard of later play" {
+  var feed = with_yellow_card()
+  feed.record_at(1m, :card(seven, :red))
+  feed.record_at(each(130s, 5m), :whistle(:end_half))
+  _ = feed.updates_at(6m)
+  expect feed.undo(3) is not none
+  expect feed.updates_at(6m) is [update]
+    and update.clock.phase is :interval
+    and update.news
+      == :returned_earlier(served, MatchClock { phase: :running, half: 1, played: 130s })
+}
+
 test "there's no return from a card that was undone" {
   var feed = with_yellow_card()
   expect feed.undo(2) is not none and feed.news_at(1h).is_empty()

@@ -121,7 +121,7 @@ fn Follower.hear(edit self, update: Update) {
       @events.retain((number, _) => number != entry.number)
       @returns.retain(card => card != entry.number)
     }
-    :returned(sin_bin) => @returns.push(sin_bin.card)
+    :returned(sin_bin) | :returned_earlier(sin_bin, _) => @returns.push(sin_bin.card)
     :return_withdrawn(sin_bin) => {
       expect @returns.has(sin_bin.card)
       @returns.retain(card => card != sin_bin.card)

@@ -167,7 +167,13 @@ fn Transcript.catch_up(edit self, horizon: Int) {
       if served.has(card.number) and not @back.has(card) and model.has_served(card, second) {
         @back.push(card)
         before_any_whistle = Model { ..at_second(model, second - 1), now: second }
-        @write(before_any_whistle, "{carded_player(card)} is back from the sin bin")
+        if @told.any(note => note.second >= second) {
+          news =
+            "{carded_player(card)} came back from the sin bin ({clock_text(before_any_whistle)})"
+          @write(at_second(model, horizon), "Late entry: {news}")
+        } else {
+          @write(before_any_whistle, "{carded_player(card)} is back from the sin bin")
+        }
       }
     }
 

@@ -77,6 +77,10 @@ fn news_sentences(news: News, clock: MatchClock, setup: Setup) -> List<Text> {
   match news {
     :happened(entry) => entry_sentences(entry, setup)
     :returned(sin_bin) => ["{player_name(sin_bin.player, setup)} is back from the sin bin"]
+    :returned_earlier(sin_bin, ended) => {
+      name = player_name(sin_bin.player, setup)
+      ["Late entry: {name} came back from the sin bin ({clock_label(ended)})"]
+    }
     :return_withdrawn(sin_bin) => {
       ["CORRECTION: {player_name(sin_bin.player, setup)} is still in the sin bin"]
     }
