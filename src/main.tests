@@ -1,4 +1,5 @@
 // These tests run the real main on a simulated machine.
+import unix { FakeProcess, Process }
 import server/scenarios { CommandResult, HostProcess, move_clock, run_command, start_command, wait }
 import ./samples { sample_text }
 
@@ -55,6 +56,16 @@ test "a player returns with nothing typed, whatever the date does" with scenario
     expect not process.stdout().contains("is back")
     wait(2s)
     expect process.stdout().contains("[1st half, 2:00] Waisea Koroi (Namatakula) is back")
+  })
+}
+
+test "the match goes on while the computer is asleep" with scenarios, Process = FakeProcess.new() {
+  with_tool(() => {
+    process = start_command("match")
+    type_and_wait(process, "K\nN7Y\n", 10_500ms)
+    Process.time_asleep += 3m
+    type_and_wait(process, "N7T\n", 6s)
+    expect process.stdout().contains("[1st half, 3:10] Try by Waisea Koroi")
   })
 }
 
