@@ -39,4 +39,4 @@
 - The sin bin is 2:00 unless a file sets it.
 - Keys may be in either case. Blank lines, and lines that start with #, are skipped.
 - No team can have the letter U, and no scoring code can be Y or R.
-- The clock ignores changes to the computer's date, and doesn't run while the computer is asleep.
+- The clock ignores changes to the computer's date, and keeps running while the computer is asleep.

@@ -5,6 +5,7 @@ import sockets
 import streams
 import system
 import tasks
+import unix
 import ./desk { Desk, Output }
 import ./feed { Feed }
 import ./setup { Draft, Setup }
@@ -69,13 +70,16 @@ fn print_outputs(edit desk: Desk) {
   }
 }
 
+// The match goes on while a laptop is asleep, and Clock.monotonic wouldn't count that time.
+fn real_time() -> Duration { 1us * (unix.Process.read_clock(:since_boot) / 1000) }
+
 // Runs until the input ends or a signal arrives.
 fn follow_live(edit desk: Desk, signals: sockets.SignalQueue) {
-  started = Clock.monotonic()
+  started = real_time()
   var lines = streams.LineReader.new(system.no_limit)
   loop {
     (input, signal) = tasks.race(() => Stdin.read(4096), () => signals.next(wait: tick))
-    desk.advance_to(Clock.monotonic() - started)
+    desk.advance_to(real_time() - started)
     var typed: List<u8> = match input {
       :ok(bytes) => copy bytes
       :closed | :timed_out | :canceled => []
