@@ -1,6 +1,7 @@
 // These tests run the real main on a simulated machine.
 import unix { FakeProcess, Process }
 import server/scenarios { CommandResult, HostProcess, move_clock, run_command, start_command, wait }
+import ./faults { SlowReader }
 import ./samples { sample_text }
 
 const kick_off = "[1st half, 0:00] 1st half kicks off. Namatakula 0, Votua 0.\n"
@@ -15,6 +16,15 @@ fn with_tool(scene: fn()) {
     ("one-team", "team N Nadi"),
   ]
   scenarios.run(main, autostart: false, files: files, scene)
+}
+
+fn with_slow_reader(delay: Duration, scene: fn()) {
+  scenarios.run(
+    () => with Stdout = SlowReader { delay } { main() },
+    autostart: false,
+    files: [("match", sample_text())],
+    scene,
+  )
 }
 
 fn type_and_wait(process: HostProcess, keys: Str, time: Duration) {
@@ -87,6 +97,25 @@ test "a signal publishes what's waiting" with scenarios {
     process.signal(each(:int, :term, :hup))
     expect process.wait_for_exit(1s) is not none
     expect process.stdout() == kick_off
+  })
+}
+
+test "a signal publishes what's waiting in a replay too" with scenarios {
+  with_tool(() => {
+    process = start_command("match --replay")
+    type_and_wait(process, "0:00 K\n", 1s)
+    process.signal(:int)
+    expect process.wait_for_exit(1s) == 130
+    expect process.stdout() == kick_off
+  })
+}
+
+test "a signal ends the program even if nobody takes the updates" with scenarios {
+  with_slow_reader(1h, () => {
+    process = start_command("match")
+    type_and_wait(process, "K\n", each(1s, 10s))
+    process.signal(:term)
+    expect process.wait_for_exit(6s) == 143
   })
 }
 
