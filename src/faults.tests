@@ -13,3 +13,20 @@ pub SlowReader is Stdout {
     Stdout.write_unbuffered(data, more_ms)
   }
 }
+
+// An input that fails where it would have ended, as a terminal does when it hangs up.
+pub data BrokenInput {}
+
+pub BrokenInput is Stdin {
+  forward open_file, stat_file
+
+  fn read(self, max_bytes: Int) -> Stdin.read {
+    answer = Stdin.read(max_bytes)
+    if answer is :closed { :failed(:denied) } else { answer }
+  }
+
+  fn read_into(self, edit into: [u8]) -> Stdin.read_into {
+    answer = Stdin.read_into(edit into)
+    if answer is :closed { :failed(:denied) } else { answer }
+  }
+}

@@ -1,8 +1,10 @@
 // Types random matches into the whole program, and compares every line that followers get with a
 // transcript that's written from the slow model.
 import random
-import server/scenarios { run_command, start_command, wait }
+import unix
+import server/scenarios { HostProcess, run_command, start_command, wait }
 import ./desk { Desk }
+import ./faults { BrokenInput }
 import ./main
 import ./model { HoldSeconds, Model, Note, random_event }
 import ./scoresheet { Event }
@@ -316,4 +318,44 @@ test "a live match prints the transcript as it goes" (
     expect process.wait_for_exit(1s) is not none
     expect process.stdout() == script.published_at_end
   })
+}
+
+table Ending  | signal: unix.SignalKind? | exit_code: Int {
+  failed_read | none                     | 2
+  interrupt   | :int                     | 130
+  shutdown    | :term                    | 143
+  hang_up     | :hup                     | 129
+}
+
+test "however a match is cut off, followers get every line that was typed in full" (
+  seed: u32,
+  hold: HoldSeconds,
+  is_replay: Bool,
+  ending: Ending,
+) with scenarios {
+  script = random_script(seed, hold, sin_bin_seconds: 12)
+  scenarios.run(
+    () => with Stdin = BrokenInput {} { main.main() },
+    autostart: false,
+    files: [("match", match_file(12))],
+    () => {
+      process = start_command("match --hold {hold}s {if is_replay { "--replay" } else { "" }}")
+      type_script(process, script, is_replay)
+      process.type_text(if is_replay { "99:00 U" } else { "U" })
+      wait(500ms)
+      if ending.signal is some(kind) { process.signal(kind) } else { process.close_input() }
+      expect process.wait_for_exit(1s) == ending.exit_code
+      expect process.stdout() == script.published_at_end
+    },
+  )
+}
+
+fn type_script(process: HostProcess, script: Script, has_times: Bool) {
+  wait(1s)
+  var second = 0
+  for step in script.steps {
+    wait(1s * (step.second - second))
+    second = step.second
+    process.type_text(if has_times { "{stamp(second)} {step.keys}\n" } else { "{step.keys}\n" })
+  }
 }
