@@ -22,6 +22,8 @@
   clock at which its entry was typed. A correction is published at once, and can't be undone.
 - When the input ends, no undo can come, so every wait is over. The match clock goes no further, and a
   player who is still in the sin bin isn't announced as back.
+- A signal or a failed read ends the input too, live or in a replay, and a half-typed line is dropped.
+  After a signal, the program gives up on updates that can't be written within five seconds.
 - Undoing a try also undoes its conversion.
 - A clock entry (K, S, G, H or F) can be undone only while it's the latest. The clock is then as if it
   had never been typed, and a return that turns out to be early is corrected.

@@ -51,6 +51,7 @@ spec fn for_followers(outputs: [Output]) -> [u8] {
   outputs.flat_map(output => if output is :update(text) { "{text}\n".bytes } else { [] })
 }
 
+// This goes on after a signal, which cancels only the reading of input.
 fn print_outputs(edit desk: Desk) {
   // Standard output gets each update once and in order, and none of the scorer's notes.
   claim if succeeds {
@@ -63,7 +64,7 @@ fn print_outputs(edit desk: Desk) {
 
     match output {
       :note(text) => io.print_error("  > {text}")
-      :update(text) => io.write_stdout("{text}\n") catch e {
+      :update(text) => as_cleanup(() => io.write_stdout("{text}\n")) catch e {
         fail Failure.lost_output("updates are no longer being published: {e.unquoted()}")
       }
     }
@@ -74,11 +75,11 @@ fn print_outputs(edit desk: Desk) {
 fn real_time() -> Duration { 1us * (unix.Process.read_clock(:since_boot) / 1000) }
 
 // Runs until the input ends or a signal arrives.
-fn follow_live(edit desk: Desk, signals: sockets.SignalQueue) {
+fn follow_live(edit desk: Desk) {
   started = real_time()
   var lines = streams.LineReader.new(system.no_limit)
-  loop {
-    (input, signal) = tasks.race(() => Stdin.read(4096), () => signals.next(wait: tick))
+  while not tasks.is_canceled() {
+    (input, _) = tasks.race(() => Stdin.read(4096), () => tasks.sleep(tick))
     desk.advance_to(real_time() - started)
     var typed: List<u8> = match input {
       :ok(bytes) => copy bytes
@@ -91,7 +92,6 @@ fn follow_live(edit desk: Desk, signals: sockets.SignalQueue) {
     }
 
     print_outputs(edit desk)
-    if signal is some(kind) { return Signals.exit_with_signal(kind) }
     if input is :closed { return }
   }
 }
@@ -105,7 +105,7 @@ fn replay(edit desk: Desk) {
     desk.enter_timed(line.utf8_lossy())
     print_outputs(edit desk)
   }) catch io.Error(e) {
-    fail Failure.bad_input(e.unquoted())
+    if e.reason is not :canceled { fail Failure.bad_input(e.unquoted()) }
   }
 }
 
@@ -113,8 +113,7 @@ fn read_entries(edit desk: Desk, options: Options) {
   // The wait isn't cut short while an undo can still come.
   claim Feed.stop_waiting never called
 
-  if options.replay { return replay(edit desk) }
-  sockets.receive_signals([:int, :term, :hup], signals => follow_live(edit desk, signals))
+  if options.replay { replay(edit desk) } else { follow_live(edit desk) }
 }
 
 fn run(options: Options) -> u8 {
@@ -138,12 +137,26 @@ fn finish(edit desk: Desk) {
   print_outputs(edit desk)
 }
 
+fn report(failure: Failure) -> u8 {
+  match failure {
+    :bad_input(message) => io.report(2, "sideline: {system.unquoted_line(message)}")
+    :lost_output(message) => io.report(3, "sideline: {system.unquoted_line(message)}")
+  }
+}
+
+// Returns a moment after the signal, so that an undo that was typed just before it is still read.
+fn wait_for_signal(signals: sockets.SignalQueue) -> unix.SignalKind? {
+  kind = try signals.next()
+  _ = tasks.sleep(tick)
+  kind
+}
+
 fn main() -> u8 {
   options = cli.read<Options>("sideline") catch e { return cli.report(e) }
-  run(options) catch failure {
-    match failure {
-      :bad_input(message) => io.report(2, "sideline: {system.unquoted_line(message)}")
-      :lost_output(message) => io.report(3, "sideline: {system.unquoted_line(message)}")
-    }
-  }
+  (exit_code, signal) = sockets.receive_signals([:int, :term, :hup], signals => {
+    tasks.race(() => run(options) catch e { report(e) }, () => wait_for_signal(signals))
+  })
+
+  if signal is some(kind) { Signals.exit_with_signal(kind) }
+  exit_code
 }

@@ -116,6 +116,18 @@ test "a signal ends the program even if nobody takes the updates" with scenarios
     type_and_wait(process, "K\n", each(1s, 10s))
     process.signal(:term)
     expect process.wait_for_exit(6s) == 143
+    expect process.stderr().contains("updates are no longer being published")
+  })
+}
+
+test "an undo just before a signal still erases its entry" with scenarios {
+  with_tool(() => {
+    process = start_command("match")
+    type_and_wait(process, "K\nNT\n", 1s)
+    process.type_text("U\n")
+    process.signal(:term)
+    expect process.wait_for_exit(1s) == 143
+    expect process.stdout() == kick_off
   })
 }
 
