@@ -241,3 +241,11 @@ test "undoing a red card after full time leaves followers with the result" with 
         + "(1st half, 2:10). Votua win. Namatakula 0, Votua 5."
   })
 }
+
+test "a byte-order mark before the first line is ignored" with scenarios {
+  with_tool(() => {
+    (command, keys) = each(("match", "K"), ("match --replay", "0:00 K"))
+    result = run_command(command, input: "\u{feff}{keys}\n")
+    expect (result.exit_code, result.stdout) == (0, kick_off)
+  })
+}
