@@ -249,3 +249,15 @@ test "a byte-order mark before the first line is ignored" with scenarios {
     expect (result.exit_code, result.stdout) == (0, kick_off)
   })
 }
+
+test "a stoppage isn't played time, even if it's typed while updates are held up" with scenarios {
+  with_slow_reader(5m, () => {
+    process = start_command("match")
+    type_and_wait(process, "K\nN7Y\n", 10_500ms)
+    type_and_wait(process, "S\n", 10m)
+    process.close_input()
+    expect process.wait_for_exit(1h) == 0
+    expect process.stdout().lines()[2..]
+      == ["[1st half, 0:10] The clock is stopped. Namatakula 0, Votua 0."]
+  })
+}
