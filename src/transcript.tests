@@ -4,7 +4,7 @@ import random
 import unix
 import server/scenarios { HostProcess, run_command, start_command, wait }
 import ./desk { Desk }
-import ./faults { BrokenInput }
+import ./faults { BrokenInput, SlowReader }
 import ./main
 import ./model { HoldSeconds, Model, Note, random_event }
 import ./scoresheet { Event }
@@ -358,4 +358,25 @@ fn type_script(process: HostProcess, script: Script, has_times: Bool) {
     second = step.second
     process.type_text(if has_times { "{stamp(second)} {step.keys}\n" } else { "{step.keys}\n" })
   }
+}
+
+test "a slow reader delays the transcript, but changes none of it" (
+  seed: u32,
+  hold: HoldSeconds,
+  delay_ms: u16,
+) with scenarios {
+  script = random_script(seed, hold, sin_bin_seconds: 12)
+  scenarios.run(
+    () => with Stdout = SlowReader { delay: 1ms * Int(delay_ms) } { main.main() },
+    autostart: false,
+    files: [("match", match_file(12))],
+    () => {
+      process = start_command("match --hold {hold}s")
+      type_script(process, script, has_times: false)
+      wait(500ms)
+      process.close_input()
+      expect process.wait_for_exit(2h) is not none
+      expect process.stdout() == script.published_at_end
+    },
+  )
 }
