@@ -1,8 +1,8 @@
 // Updates go to standard output, and everything that's meant for the scorer to standard error.
 import cli
 import io
+import queue
 import sockets
-import streams
 import system
 import tasks
 import unix
@@ -12,6 +12,9 @@ import ./setup { Draft, Setup }
 
 // How often the feed is checked while nothing is being typed.
 const tick = 100ms
+
+// How many lines are read ahead of a slow write. Reading then pauses, and nothing is lost.
+const max_backlog = 10_000
 
 type Files = List<cli.File> where it.size > 0
 type Hold = Duration where it >= 0s, "can't be negative"
@@ -74,39 +77,60 @@ fn print_outputs(edit desk: Desk) {
 // The match goes on while a laptop is asleep, and Clock.monotonic wouldn't count that time.
 fn real_time() -> Duration { 1us * (unix.Process.read_clock(:since_boot) / 1000) }
 
+data Typed { at: Duration, line: Text }
+
+fn typed_now(line: Str) -> Typed { Typed { at: real_time(), line } }
+
 // Runs until the input ends or a signal arrives.
-fn follow_live(edit desk: Desk) {
-  started = real_time()
-  var lines = streams.LineReader.new(system.no_limit)
-  while not tasks.is_canceled() {
-    (input, _) = tasks.race(() => Stdin.read(4096), () => tasks.sleep(tick))
-    desk.advance_to(real_time() - started)
-    var typed: List<u8> = match input {
-      :ok(bytes) => copy bytes
-      :closed | :timed_out | :canceled => []
-      :failed(_) | :malformed => fail Failure.bad_input("standard input can't be read")
-    }
-
-    while next_line(edit lines, edit typed, ended: input is :closed) {
-      desk.enter(lines.line().utf8_lossy())
-    }
-
-    print_outputs(edit desk)
-    if input is :closed { return }
+fn each_line(handle: fn(Str) fails Failure) {
+  io.each_stdin_line(line => handle(line.utf8_lossy())) catch io.Error(e) {
+    if e.reason is not :canceled { fail Failure.bad_input(e.unquoted()) }
   }
 }
 
-fn next_line(edit lines: streams.LineReader, edit typed: List<u8>, ended: Bool) -> Bool {
-  lines.next_from_buffer(edit typed, ended) catch _ { panic("lines have no size limit") }
+// Queues each line as it's typed. A failure is returned, so that it doesn't cancel the other task.
+fn queue_lines(backlog: fn(take queue.Request<Typed>) -> queue.Response<Typed>) -> Failure? {
+  var failure: Failure? = none
+  each_line(line => { _ = queue.put(backlog, typed_now(line)) }) catch e { failure = e }
+
+  // A blank line marks the time at which the input ended.
+  _ = queue.try_put(backlog, typed_now(""))
+  queue.close(backlog)
+  failure
+}
+
+// Waits for a line. If none is typed for a tick, a blank one moves the time on.
+fn next_line(backlog: fn(take queue.Request<Typed>) -> queue.Response<Typed>) -> Typed? {
+  _ = as_cleanup(() => tasks.limit_waits(tick, () => queue.wait_for_item(backlog)))
+  match queue.try_pop(backlog) {
+    :ok(typed) => typed
+    :not_yet => typed_now("")
+    :done => none
+  }
+}
+
+// Lines are timed in a task of their own, so that a slow write can't change the match clock.
+fn follow_live(edit desk: Desk) {
+  started = real_time()
+  (_, failure) = queue.Queue<Typed>.new(max_backlog).with_handle(backlog => {
+    tasks.all(
+      () => while next_line(backlog) is some(typed) {
+        desk.advance_to(typed.at - started)
+        desk.enter(typed.line)
+        print_outputs(edit desk)
+      },
+      () => queue_lines(backlog),
+    )
+  })
+
+  if failure is some(e) { fail e }
 }
 
 fn replay(edit desk: Desk) {
-  io.each_stdin_line(line => {
-    desk.enter_timed(line.utf8_lossy())
+  each_line(line => {
+    desk.enter_timed(line)
     print_outputs(edit desk)
-  }) catch io.Error(e) {
-    if e.reason is not :canceled { fail Failure.bad_input(e.unquoted()) }
-  }
+  })
 }
 
 fn read_entries(edit desk: Desk, options: Options) {
