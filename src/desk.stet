@@ -59,6 +59,7 @@ pub fn Desk.enter(edit self, line: Str) {
   claim is_blank_or_comment(line) or shorthand.parse(line: line) called
   claim after shorthand.parse returned :record(typed) { Feed.record(event: typed) called }
   claim after shorthand.parse returned :undo(asked) { Feed.undo(number: asked) called }
+  claim Feed.record.calls.size <= 1
 
   // A line undoes at most what it asks for, and every correction that results is published.
   claim Feed.undo.calls.size <= 1
@@ -110,7 +111,11 @@ fn Desk.refuse(edit self, line: Str, reason: Str) {
   @note("REFUSED {printf.replace_control_chars(line.trim())}: {reason}")
 }
 
-fn Desk.note(edit self, text: Str) { @outputs.push(:note(text)) }
+fn Desk.note(edit self, text: Str) {
+  claim @outputs == old @outputs + [:note(text)]
+
+  @outputs.push(:note(text))
+}
 
 fn Desk.publish(edit self, update: Update) {
   claim @outputs == old @outputs + [:update(update_line(update, @setup))]

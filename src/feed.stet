@@ -126,6 +126,7 @@ pub fn Feed.stop_waiting(edit self) { @hold = 0s }
 pub fn Feed.record(edit self, event: Event) -> Entry {
   claim @published == old @published
   claim if succeeds { result.typed_at == @now and result.number > @published }
+  claim Scoresheet.record(event: event) called and Scoresheet.record.calls.size == 1
 
   @sheet.record(event, @now)
 }

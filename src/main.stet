@@ -7,7 +7,7 @@ import system
 import tasks
 import unix
 import ./desk { Desk, Output }
-import ./feed { Feed }
+import ./feed { Feed, Update }
 import ./setup { Draft, Setup }
 
 // How often the feed is checked while nothing is being typed.
@@ -140,10 +140,21 @@ fn read_entries(edit desk: Desk, options: Options) {
   if options.replay { replay(edit desk) } else { follow_live(edit desk) }
 }
 
+spec fn came_from_feed(update: Update) -> Bool {
+  Feed.next_update returned some(update) or Feed.undo returned some(update)
+}
+
 fn run(options: Options) -> u8 {
   claim before Desk.new(_, hold) { hold == options.hold }
   claim if succeeds { Desk.finish called }
   claim after read_entries failed :bad_input(_) { Desk.finish called }
+  claim after Desk.finish returned _ { print_outputs called }
+
+  // Followers get only what the feed has given out since the update before, and so nothing twice.
+  claim never uses Stdout except [print_outputs]
+  claim before Desk.publish(_, update) {
+    came_from_feed(update) and after Desk.publish returned _ { came_from_feed(update) }
+  }
 
   var desk = Desk.new(read_setup(options.files), options.hold)
   read_entries(edit desk, options) catch e {
