@@ -53,29 +53,33 @@ tournament, but one file will do:
 Proved, for any entries, undos, wait and sin bin:
 - **The score.** An update's score is the sum of the published scoring entries that still stand, and
   its line ends with each team's name and points. It mentions the lead just when that has changed,
-  and names the right team. Its clock is no earlier than any of those entries, and every line after a
-  standing final whistle gives the result.
+  and names the right team. Its playing time is no earlier than any of those entries', and every line
+  after a standing final whistle gives the result.
+- **Accepting a score.** After the kick-off, a player who has had no card can always score, and can
+  convert the team's try if that's the latest entry.
 - **Conversions.** Every standing conversion has an earlier, standing try by the same team, and no try
   has two.
 - **The clock.** An entry's playing time is the real time from each standing kick-off or restart to
   the next whistle, added up. Its half is the number of kick-offs so far, and counts from the latest.
 - **The sin bin.** A score is never recorded for a player who has been sent off, or who has yet to
   serve the whole sin bin in playing time. The length that followers read is the one that's timed.
+  A yellow card is for good just when the player already has one.
 - **Returns.** Each served yellow card gets one return, with the playing time at which it was served,
   unless the player was sent off first. Nobody is announced as back before then, or after followers
   have been told of the sending-off. A return that an undo makes early is taken back.
 - **The wait.** An entry is published only after the wait that `--hold` gives, in order, and at most
   once. Whenever the time moves on or a line is entered, everything that's due is published. The end
   of the input ends the wait: every standing entry is then published, and no playing time is added.
-- **Undo.** A numbered undo is always tried, whatever came before it. It removes just that entry and
-  its conversion. A published entry never goes without a correction that names it, and a correction
-  names no entry that was still waiting.
-- **Printing.** The desk puts each of these updates and corrections into its queue. Standard output
-  gets the updates that are taken from the queue, in order, and none of the scorer's notes.
+- **Undo.** A numbered undo is always tried, whatever came before it, and never refused for a score.
+  It removes just that entry and its conversion. A published entry never goes without a correction
+  that names it, and a correction names no entry that was still waiting.
+- **Printing.** The desk puts each of these updates and corrections into its queue, once. Standard
+  output gets the updates that are taken from the queue, in order, and nothing else.
 
 The proofs start from a setup and keystrokes that have been read, and from the time that the desk is
-given. They don't say that a valid entry is accepted, or that all of the queue is taken, and promptly.
-Of a line's words, they cover only the score, the lead and where the sin bin's length comes from.
+given. They don't say which other entries and undos are accepted, that the rest of the desk leaves its
+queue alone, or that the queue is taken promptly. Of a line's words, they cover only the score, the
+lead and where the sin bin's length comes from.
 
 Tested against a slow model, on random matches in whole seconds, through the desk, a replay and a live
 run: every line that followers get, word for word, and when it comes. That includes the names, how a
@@ -85,5 +89,6 @@ accepted, and that a conversion comes straight after its try.
 Tested by examples: mistakes in the files and the keystrokes, the scorer's notes, signals, exit codes,
 and a match of 10,000 lines.
 
-Checked at run time: that time never goes backward, that the wait isn't negative, that a shirt number
-that's printed is in the squad, and that no sum overflows.
+Checked at run time: that time never goes backward, that the wait isn't negative, that the sin bin is
+above zero, that a return follows a kick-off, that a shirt number that's printed is in the squad, and
+that no sum overflows.

@@ -234,6 +234,11 @@ pub fn Feed.undo(edit self, number: Int) -> Update? {
     every entry in @sheet.entries { entry.number != number }
   }
 
+  // A score that stands can always be undone, however old it is.
+  claim every entry in old @sheet.entries {
+    if entry.number == number and entry.event is :score(_) { succeeds }
+  }
+
   // Nothing else is lost, except the conversion of an undone try and the return from an undone
   // card.
   claim every entry in old @sheet.entries {

@@ -88,7 +88,8 @@ pub type Scoresheet {
     }
   }
 
-  // Nothing moves the clock after the final whistle.
+  // Nothing comes before the first kick-off, and nothing moves the clock after the final whistle.
+  claim every entry in @entries { entry.clock.phase is not :before_kick_off }
   claim every end in @entries {
     every entry in @entries {
       if end.event is :whistle(:full_time) and end.number <= entry.number {
@@ -228,6 +229,27 @@ pub fn Scoresheet.record(edit self, event: Event, now: Duration) -> Entry {
     } else {
       result.event == event
     }
+  }
+
+  claim if succeeds and event is :card(player, :yellow) {
+    (result.event is :card(_, :second_yellow))
+      == any entry in old @entries { entry.event == :card(player, :yellow) }
+  }
+
+  // Once the match has begun, a player who has had no card can always score, and can always convert
+  // the team's try if that's the latest entry.
+  claim if event is :score(scoring)
+      and (old @entries).last() is some(latest)
+      and (scoring.method.kind is not :conversion
+        or (latest.event is :score(touchdown)
+          and touchdown.method.kind is :convertible
+          and touchdown.side == scoring.side))
+      and not any entry in old @entries {
+        entry.event is :card(player, _)
+          and player.side == scoring.side
+          and scoring.shirt == player.shirt
+      } {
+    succeeds
   }
 
   // Nobody scores while sent off, or before serving the whole sin bin in playing time.
