@@ -1,11 +1,21 @@
 # Notes
 
 ## Open questions
+- **Should H or K be allowed after F?** Now the scorer has to undo the F, whether it was typed in
+  place of H or a draw goes to extra time. The whole break then counts as play, so a player in the sin
+  bin is announced as back too soon. Allowing them would keep the clock stopped, but a stray key could
+  reopen a finished match.
 - **How soon after a try must its conversion come?** SPEC.md says only "after that team's try". Here
   it has to be the next scoring entry, with no kick-off between, since that catches a wrong team
-  letter. The price: to change the kicker of an old conversion, the scorer retypes the try too.
+  letter. The price: to change the kicker of an old conversion, the scorer retypes the try too,
+  and followers get it as a new try, with the present clock. The alternative is to accept a conversion
+  for that team's latest try that has none.
 - **Should a match survive a restart?** SPEC.md asks for a filter, so nothing is saved. If the
   laptop dies, the match has to be typed again.
+- **Should the program take over the keyboard?** It reads ordinary lines, so the terminal's own keys
+  still act. Ctrl-C ends the whole pipeline, which loses the entries that were waiting. Ctrl-S freezes
+  the scorer's notes, and entries that are typed before Ctrl-Q can get a late clock. Catching both
+  would mean doing its own line editing.
 
 ## Rules that must always hold
 1. The score in an update is the sum of the scoring entries that have been published and still stand.
@@ -41,4 +51,6 @@
 - The sin bin is 2:00 unless a file sets it.
 - Keys may be in either case. Blank lines, and lines that start with #, are skipped.
 - No team can have the letter U, and no scoring code can be Y or R.
+- If updates are slow to be written, the scorer's notes wait behind them, but each entry keeps the time
+  at which it was typed.
 - The clock ignores changes to the computer's date, and keeps running while the computer is asleep.

@@ -11,8 +11,10 @@ Type `K`, and later `N7T`, each followed by Enter. Followers get lines like this
     [1st half, 1:12] Try by Waisea Koroi (Namatakula). Namatakula take the lead. Namatakula 5, Votua 0.
 
 Updates go to standard output, to be piped to whatever sends them on. The scorer sees each entry's
-number, or why it was refused, at once on standard error. Ctrl-D or Ctrl-C publishes what's still
-waiting, and ends the program. Nothing is saved.
+number, or why it was refused, at once on standard error. Nothing is saved.
+
+End the match with Ctrl-D, which publishes what's still waiting. Ctrl-C tries to as well, but it also
+ends any program that the updates are piped to, and then the waiting ones are lost.
 
 | Type | For |
 |-|-|
@@ -84,10 +86,11 @@ lead and where the sin bin's length comes from.
 Tested against a slow model, on random matches in whole seconds, through the desk, a replay and a live
 run: every line that followers get, word for word, and when it comes. That includes the names, how a
 time is written, the half of a return, the clock of a correction, which entries and undos are
-accepted, and that a conversion comes straight after its try.
+accepted, and that a conversion comes straight after its try. The same matches are run with a slow
+reader of the updates, and are cut off by each signal and by a failed read.
 
-Tested by examples: mistakes in the files and the keystrokes, the scorer's notes, signals, exit codes,
-and a match of 10,000 lines.
+Tested by examples: mistakes in the files and the keystrokes, the scorer's notes, exit codes, a
+simulated sleep of the computer, and a match of 10,000 lines.
 
 Checked at run time: that time never goes backward, that the wait isn't negative, that the sin bin is
 above zero, that a return follows a kick-off, that a shirt number that's printed is in the squad, and
