@@ -261,3 +261,16 @@ test "a stoppage isn't played time, even if it's typed while updates are held up
       == ["[1st half, 0:10] The clock is stopped. Namatakula 0, Votua 0."]
   })
 }
+
+test "a line that arrives with a tick doesn't send the time backward" with scenarios {
+  with_tool(() => {
+    process = start_command("match")
+    type_and_wait(process, "K\n", 1s)
+    for gap_ms in 90..=110 { type_and_wait(process, "NT\nU\n", 1ms * gap_ms) }
+    scenarios.main_host().pause(1s)
+    type_and_wait(process, "NT\nU\n", 2s)
+    process.close_input()
+    expect process.wait_for_exit(1s) == 0
+    expect process.stdout() == kick_off
+  })
+}
