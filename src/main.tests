@@ -274,3 +274,95 @@ test "a line that arrives with a tick doesn't send the time backward" with scena
     expect process.stdout() == kick_off
   })
 }
+
+test "H after a mistaken F keeps a late conversion, and the rest of a sin bin" with scenarios {
+  with_tool(() => {
+    keys = "0:00 K\n6:30 N7Y\n6:55 V3T\n7:00 F\n7:20 V9C\n8:50 H\n9:00 K\n10:40 N7T\n"
+    result = run_command("match --replay", input: keys)
+    expect result.exit_code == 0
+    expect result.stdout.lines() == [
+      "[1st half, 0:00] 1st half kicks off. Namatakula 0, Votua 0.",
+      "[1st half, 6:30] Yellow card for Waisea Koroi (Namatakula). Off for 2:00 of playing time. Namatakula 0, Votua 0.",
+      "[1st half, 6:55] Try by Nemani Tabua (Votua). Votua take the lead. Namatakula 0, Votua 5.",
+      "[Full time] The match is over. Votua win. Namatakula 0, Votua 5.",
+      "[Full time] Late entry: Conversion by Timoci Baleiwai (Votua). Votua win. Namatakula 0, Votua 7.",
+      "[Half-time] The match is not over after all. Namatakula 0, Votua 7.",
+      "[2nd half, 0:00] 2nd half kicks off. Namatakula 0, Votua 7.",
+      "[2nd half, 1:30] Waisea Koroi (Namatakula) is back from the sin bin. Namatakula 0, Votua 7.",
+      "[2nd half, 1:40] Try by Waisea Koroi (Namatakula). Namatakula 5, Votua 7.",
+    ]
+  })
+}
+
+test "a draw goes to extra time after F, and the break doesn't shorten a sin bin" with scenarios {
+  with_tool(() => {
+    keys = "0:00 K\n7:00 H\n9:00 K\n15:30 N7Y\n16:00 F\n18:00 H\n18:10 K\n19:39 N7T\n19:40 N7T\n19:50 F\n"
+    result = run_command("match --replay", input: keys)
+    expect result.exit_code == 1
+    expect result.stderr.contains("REFUSED N7T: Waisea Koroi (Namatakula) is in the sin bin")
+    expect result.stdout.lines() == [
+      "[1st half, 0:00] 1st half kicks off. Namatakula 0, Votua 0.",
+      "[Half-time] 1st half is over. Namatakula 0, Votua 0.",
+      "[2nd half, 0:00] 2nd half kicks off. Namatakula 0, Votua 0.",
+      "[2nd half, 6:30] Yellow card for Waisea Koroi (Namatakula). Off for 2:00 of playing time. Namatakula 0, Votua 0.",
+      "[Full time] The match is over. It's a draw. Namatakula 0, Votua 0.",
+      "[Break] The match is not over after all. Namatakula 0, Votua 0.",
+      "[Extra time, 0:00] Extra time kicks off. Namatakula 0, Votua 0.",
+      "[Extra time, 1:30] Waisea Koroi (Namatakula) is back from the sin bin. Namatakula 0, Votua 0.",
+      "[Extra time, 1:30] Try by Waisea Koroi (Namatakula). Namatakula take the lead. Namatakula 5, Votua 0.",
+      "[Full time] The match is over. Namatakula win. Namatakula 5, Votua 0.",
+    ]
+  })
+}
+
+test "an F that's still waiting is published before the H that reopens the match" with scenarios {
+  with_tool(() => {
+    keys = "0:00 K\n6:58 N7T\n7:00 F\n7:02 H\n7:30 N10C\n8:00 K\n"
+    result = run_command("match --replay", input: keys)
+    expect result.exit_code == 0
+    expect result.stdout.lines() == [
+      "[1st half, 0:00] 1st half kicks off. Namatakula 0, Votua 0.",
+      "[1st half, 6:58] Try by Waisea Koroi (Namatakula). Namatakula take the lead. Namatakula 5, Votua 0.",
+      "[Full time] The match is over. Namatakula win. Namatakula 5, Votua 0.",
+      "[Half-time] The match is not over after all. Namatakula 5, Votua 0.",
+      "[Half-time] Late entry: Conversion by Semi Waqa (Namatakula). Namatakula 7, Votua 0.",
+      "[2nd half, 0:00] 2nd half kicks off. Namatakula 7, Votua 0.",
+    ]
+  })
+}
+
+test "undoing a reopening that followers have puts them back at full time" with scenarios {
+  with_tool(() => {
+    keys = "0:00 K\n1:00 N7T\n7:00 F\n8:00 H\n8:30 U\n8:40 N10C\n"
+    result = run_command("match --replay", input: keys)
+    expect result.exit_code == 0
+    expect result.stderr.contains("Corrected 4. The match is not over after all")
+    expect result.stdout.lines() == [
+      "[1st half, 0:00] 1st half kicks off. Namatakula 0, Votua 0.",
+      "[1st half, 1:00] Try by Waisea Koroi (Namatakula). Namatakula take the lead. Namatakula 5, Votua 0.",
+      "[Full time] The match is over. Namatakula win. Namatakula 5, Votua 0.",
+      "[Half-time] The match is not over after all. Namatakula 5, Votua 0.",
+      `[Full time] CORRECTION: please disregard "The match is not over after all" (Half-time). Namatakula win. Namatakula 5, Votua 0.`,
+      "[Full time] Late entry: Conversion by Semi Waqa (Namatakula). Namatakula win. Namatakula 7, Votua 0.",
+    ]
+  })
+}
+
+test "a match can be ended and reopened again" with scenarios {
+  with_tool(() => {
+    keys = "0:00 K\n7:00 H\n7:30 F\n8:00 H\n8:10 H\n8:20 V3P\n8:30 U4\n8:40 F\n8:50 H\n9:00 K\n"
+    result = run_command("match --replay", input: keys)
+    expect result.exit_code == 1
+    expect result.stderr.contains("REFUSED H") and result.stderr.contains("REFUSED U4")
+    expect result.stdout.lines() == [
+      "[1st half, 0:00] 1st half kicks off. Namatakula 0, Votua 0.",
+      "[Half-time] 1st half is over. Namatakula 0, Votua 0.",
+      "[Full time] The match is over. It's a draw. Namatakula 0, Votua 0.",
+      "[Half-time] The match is not over after all. Namatakula 0, Votua 0.",
+      "[Half-time] Late entry: Penalty goal by Nemani Tabua (Votua). Votua take the lead. Namatakula 0, Votua 3.",
+      "[Full time] The match is over. Votua win. Namatakula 0, Votua 3.",
+      "[Half-time] The match is not over after all. Namatakula 0, Votua 3.",
+      "[2nd half, 0:00] 2nd half kicks off. Namatakula 0, Votua 3.",
+    ]
+  })
+}
