@@ -42,7 +42,7 @@ pub fn Model.allows(self, event: Event) -> Bool {
     :whistle(:kick_off) => last is :end_half
     :whistle(:stop) => last is :kick_off | :restart
     :whistle(:restart) => last is :stop
-    :whistle(:end_half) => last is :kick_off | :stop | :restart
+    :whistle(:end_half) => last is :kick_off | :stop | :restart | :full_time
     :whistle(:full_time) => last is not :full_time
     :card(player, :red) => not @is_sent_off(player, @now)
     :card(player, _) => @is_on_field(player)
@@ -131,7 +131,14 @@ fn Follower.hear(edit self, update: Update) {
   expect (update.score.home, update.score.away) == (@points(:home), @points(:away))
 }
 
-pub fn random_event(edit rng: random.Rng) -> Event {
+// Matches often end, and are soon reopened, so that most of the time is still play.
+pub fn Model.random_event(self, edit rng: random.Rng) -> Event {
+  if @last_whistle(@now) is some(:whistle(:full_time)) {
+    if rng.below(3) == 0 { return :whistle(:end_half) }
+  } else if rng.below(30) == 0 {
+    return :whistle(:full_time)
+  }
+
   player = Player { side: Side.all[rng.below(2)], shirt: u32(rng.below(3)) }
   (kind, points) = match rng.below(20) {
     0..=3 => (Kind.convertible, 5)
@@ -166,7 +173,7 @@ test "a follower believes just what the model says" (seed: u32, hold: HoldSecond
         follower.hear(update)
       }
     } else {
-      event = random_event(edit rng)
+      event = model.random_event(edit rng)
       if model.allows(event) {
         entry = feed.record(event)
         expect entry.clock.played == 1s * model.seconds_played(0, model.now)

@@ -252,6 +252,16 @@ pub fn Scoresheet.record(edit self, event: Event, now: Duration) -> Entry {
     succeeds
   }
 
+  // Whatever has been typed, the match can go on without an undo. H leads to the break after the
+  // latest half, and K from there to the next.
+  claim if (old @entries).last() is some(latest) {
+    if latest.clock.phase is :interval {
+      if event is :whistle(:kick_off) { succeeds }
+    } else if event is :whistle(:end_half) {
+      succeeds and result.clock.phase is :interval and result.clock.half == latest.clock.half
+    }
+  }
+
   // Nobody scores while sent off, or before serving the whole sin bin in playing time.
   claim if succeeds and event is :score(scoring) and scoring.shirt is some(shirt) {
     every entry in old @entries {

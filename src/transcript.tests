@@ -6,7 +6,7 @@ import server/scenarios { HostProcess, run_command, start_command, wait }
 import ./desk { Desk }
 import ./faults { BrokenInput, SlowReader }
 import ./main
-import ./model { HoldSeconds, Model, Note, random_event }
+import ./model { HoldSeconds, Model, Note }
 import ./scoresheet { Event }
 import ./setup { Draft, Kind, Side }
 
@@ -80,11 +80,17 @@ fn is_second_yellow(model: Model, note: Note) -> Bool {
     and model.notes.any(other => other.number < note.number and other.event == note.event)
 }
 
+fn follows_full_time(model: Model, note: Note) -> Bool {
+  earlier = Model { ..model, notes: model.notes.filter(other => other.number < note.number) }
+  latest_whistle(earlier) is some(:whistle(:full_time))
+}
+
 fn title(model: Model, note: Note) -> Text {
   match note.event {
     :whistle(:kick_off) => "{period(as_of(model, note))} kicks off"
     :whistle(:stop) => "The clock is stopped"
     :whistle(:restart) => "Play resumes"
+    :whistle(:end_half) if follows_full_time(model, note) => "The match is not over after all"
     :whistle(:end_half) => "{period(as_of(model, note))} is over"
     :whistle(:full_time) => "The match is over"
     :card(player, :red) => "Red card for {who(player.side, player.shirt)}"
@@ -228,7 +234,7 @@ fn Transcript.type_line(edit self, edit rng: random.Rng) -> (Text, Bool) {
       event = if is_idle and rng.below(2) == 0 {
         :whistle(:kick_off)
       } else {
-        random_event(edit rng)
+        @model.random_event(edit rng)
       }
 
       if not @model.allows(event) { return (keys_for(event), false) }
