@@ -1,10 +1,6 @@
 # Notes
 
 ## Open questions
-- **Should H or K be allowed after F?** Now the scorer has to undo the F, whether it was typed in
-  place of H or a draw goes to extra time. The whole break then counts as play, so a player in the sin
-  bin is announced as back too soon. Allowing them would keep the clock stopped, but a stray key could
-  reopen a finished match.
 - **How soon after a try must its conversion come?** SPEC.md says only "after that team's try". Here
   it has to be the next scoring entry, with no kick-off between, since that catches a wrong team
   letter. The price: to change the kicker of an old conversion, the scorer retypes the try too,
@@ -24,8 +20,11 @@
 4. Nothing is published before its wait is over, so an entry that's undone in time is never seen.
 5. Undoing something that's been published always produces a correction.
 6. Every entry that stands is published, once, in the order it was typed.
-7. No update's clock is earlier than a published entry that still stands, so every line after the
-   final whistle gives the result.
+7. No update's clock is earlier than a published entry that still stands.
+8. Every line that followers get after an F gives the result, until they're told that the match isn't
+   over.
+9. No time between an F and the kick-off after its reopening counts as play, or shortens a sin bin.
+10. Reopening a match never changes the score, and never loses or repeats an entry.
 
 ## Other rules
 - The feed runs the length of the wait behind the scorer, returns included. An update has the match
@@ -37,6 +36,9 @@
 - Undoing a try also undoes its conversion.
 - A clock entry (K, S, G, H or F) can be undone only while it's the latest. The clock is then as if it
   had never been typed, and a return that turns out to be early is corrected.
+- The H that reopens a match is a clock entry too, and undoing it puts the match back at full time. The
+  F and its late entries keep their "Full time" label. From the H on, lines mention the lead as in any
+  break. A later F ends the match again, and can be reopened again.
 - A plain U straight after a refused line undoes nothing, since it's probably meant for the typo.
 - The clock counts up from 0:00 in each half, and the scorer ends the half. K after the second half
   starts extra time.

@@ -22,9 +22,20 @@ ends any program that the updates are piped to, and then the waiting ones are lo
 | `NT`, `NPT` | a score with no player named |
 | `N7Y`, `N7R` | a yellow card (the sin bin), or a red card |
 | `K`, `H`, `F` | kick off a half, end a half, full time |
+| `H` after `F` | reopen the match, in the break after the latest half |
 | `S`, `G` | stop the clock, go again |
 | `U`, `U4` | undo the latest entry, or entry 4 |
 | `?` | list the entries, the clock and the score, for the scorer only |
+
+If the match goes on after an `F`, ask whether play stopped when it was typed:
+- **Play stopped: type `H`.** That's an `F` that was meant for half-time, or a draw that goes to extra
+  time. The break isn't counted as play, a sin bin keeps what it had left, and the next `K` starts the
+  next half. Followers get the `F` and any late entries, and then "The match is not over after all".
+- **Play never stopped: type `U`.** That's a stray key. It's as if the `F` had never been typed, so all
+  the time since counts as play, and as time served in the sin bin. Any entries after the `F` have to
+  be undone first.
+
+To keep a mistaken `F` from followers at half-time, type `U` within the wait, and then `H` at once.
 
 `--hold 8s` changes the wait. `--replay` runs a whole match at once, from lines that begin with the
 time at which they were typed:

@@ -2,8 +2,8 @@
 
 pub type Phase = before_kick_off | running | stopped | interval | full_time
 
-// The entries that change the clock.
-pub type Whistle = kick_off | stop | restart | end_half | full_time
+// The entries that change the clock. `reopen` is what the end of a half means at full time.
+pub type Whistle = kick_off | stop | restart | end_half | full_time | reopen
 
 // The clock at one moment. Halves after the second are extra time.
 pub data MatchClock {
@@ -20,6 +20,7 @@ table next_phase(phase: Phase, whistle: Whistle) -> Phase? {
   :stopped                          | :restart   => :running
   :running or :stopped              | :end_half  => :interval
   :running or :stopped or :interval | :full_time => :full_time
+  :full_time                        | :reopen    => :interval
   _                                 | _          => none
 }
 

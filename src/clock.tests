@@ -24,8 +24,19 @@ test "only a kick-off or full time follows half-time" {
   expect clock_after([:kick_off, :end_half, each(Whistle.stop, :restart, :end_half)]) is none
 }
 
-test "nothing follows full time" {
-  expect clock_after([:kick_off, :full_time, each(Whistle.all)]) is none
+test "only a reopening follows full time" {
+  whistle = each(Whistle.all)
+  expect (clock_after([:kick_off, :full_time, whistle]) is none) == (whistle is not :reopen)
+}
+
+test "a reopened match is in a break, with the playing time that it had" {
+  expect clock_after([:kick_off, :full_time, :reopen])
+    == MatchClock { phase: :interval, half: 1, played: 1m }
+}
+
+test "a match that isn't over can't be reopened" {
+  expect clock_after([:reopen]) is none and clock_after([:kick_off, :reopen]) is none
+  expect clock_after([:kick_off, each(Whistle.stop, :end_half), :reopen]) is none
 }
 
 test "a time reads back as it was written" (seconds: u32) {

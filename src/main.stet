@@ -25,6 +25,7 @@ type Hold = Duration where it >= 0s, "can't be negative"
 //   N7T       a team's letter, a shirt number and a scoring code
 //   N7Y, N7R  a yellow or a red card
 //   K, H, F   kick off a half, end a half, full time
+//   H         after F, reopen the match
 //   S, G      stop the clock, go again
 //   U, U4     undo the latest entry, or entry 4
 //   ?         list the entries, the clock and the score

@@ -44,6 +44,7 @@ pub fn Model.allows(self, event: Event) -> Bool {
     :whistle(:restart) => last is :stop
     :whistle(:end_half) => last is :kick_off | :stop | :restart | :full_time
     :whistle(:full_time) => last is not :full_time
+    :whistle(:reopen) => panic("the model notes an H as it was typed")
     :card(player, :red) => not @is_sent_off(player, @now)
     :card(player, _) => @is_on_field(player)
     :score(scoring) => {

@@ -273,8 +273,10 @@ pub fn Scoresheet.record(edit self, event: Event, now: Duration) -> Entry {
 
   var recorded = event, clock = @clock_at(now), converts: Int? = none
   match event {
-    :whistle(whistle) => {
+    :whistle(typed) => {
+      whistle = if typed is :end_half and clock.phase is :full_time { :reopen } else { typed }
       clock = clock.after_whistle(whistle) else fail Refusal.out_of_turn(clock.phase)
+      recorded = :whistle(whistle)
     }
     :score(scoring) => {
       if clock.phase is :before_kick_off { fail Refusal.out_of_turn(clock.phase) }

@@ -93,6 +93,7 @@ fn title(model: Model, note: Note) -> Text {
     :whistle(:end_half) if follows_full_time(model, note) => "The match is not over after all"
     :whistle(:end_half) => "{period(as_of(model, note))} is over"
     :whistle(:full_time) => "The match is over"
+    :whistle(:reopen) => panic("the model notes an H as it was typed")
     :card(player, :red) => "Red card for {who(player.side, player.shirt)}"
     :card(player, _) => {
       color = if is_second_yellow(model, note) { "Second yellow" } else { "Yellow" }

@@ -65,6 +65,7 @@ pub fn headline(entry: Entry, setup: Setup) -> Text {
     :whistle(:restart) => "Play resumes"
     :whistle(:end_half) => "{half_name(entry.clock.half)} is over"
     :whistle(:full_time) => "The match is over"
+    :whistle(:reopen) => "The match is not over after all"
     :card(player, card) => "{card_name(card)} for {player_name(player, setup)}"
     :score(scoring) => {
       shirt = scoring.shirt else return "{scoring.method.name} for {setup.team(scoring.side).name}"
