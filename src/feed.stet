@@ -223,7 +223,8 @@ fn Feed.next_news(self) -> (MatchClock, News)? {
     }
   }
 
-  (clock, :happened(try @next_ready_entry()))
+  entry = try @next_ready_entry()
+  (entry.clock, :happened(entry))
 }
 
 // Returns the correction, if followers had been told of anything that's removed.
@@ -304,7 +305,14 @@ fn Feed.clock_for_followers(self) -> MatchClock {
     playing_time_grows(@sheet.entries, @now - @hold, entry.typed_at)
   }
 
-  if @next_ready_entry() is some(entry) { entry.clock } else { @sheet.clock_at(@now - @hold) }
+  latest = @sheet.entries.last_where(entry => @is_published(entry)) else return MatchClock {}
+  reached = if @next_ready_entry() is some(entry) {
+    entry.clock
+  } else {
+    @sheet.clock_at(@now - @hold)
+  }
+
+  MatchClock { ..latest.clock, played: reached.played }
 }
 
 // All sin bins are the same length, so the earliest card is the first to end.

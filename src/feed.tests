@@ -155,3 +155,15 @@ test "a sin bin that ends on a whistle ends in the play before it" {
     and update.news == :returned(served)
     and update.clock == MatchClock { phase: :running, half: 1, played: 130s }
 }
+
+test "the match is over for followers until they get the reopening, even once that's due" {
+  var feed = with_yellow_card()
+  feed.record_at(1m, :card(seven, :red))
+  feed.record_at(5m, :whistle(:full_time))
+  feed.record_at(6m, :whistle(:end_half))
+  feed.advance_to(6m + each(4s, 5s))
+  expect feed.undo(3) is some(correction) and correction.clock.phase is :full_time
+  expect feed.updates_at(7m) is [late_return, reopening]
+    and late_return.clock.phase is :full_time
+    and reopening.clock.phase is :interval
+}

@@ -130,6 +130,8 @@ fn Follower.hear(edit self, update: Update) {
   }
 
   expect (update.score.home, update.score.away) == (@points(:home), @points(:away))
+  last_whistle = @events.values().last_where(event => event is :whistle(_))
+  expect (update.clock.phase is :full_time) == (last_whistle is some(:whistle(:full_time)))
 }
 
 // Matches often end, and are soon reopened, so that most of the time is still play.
