@@ -39,6 +39,8 @@
 - The H that reopens a match is a clock entry too, and undoing it puts the match back at full time. The
   F and its late entries keep their "Full time" label. From the H on, lines mention the lead as in any
   break. A later F ends the match again, and can be reopened again.
+- K, S, G and another F are refused at full time, with a hint that H reopens the match. A K there may
+  be meant for the tournament's next match.
 - A plain U straight after a refused line undoes nothing, since it's probably meant for the typo.
 - The clock counts up from 0:00 in each half, and the scorer ends the half. K after the second half
   starts extra time.

@@ -224,5 +224,5 @@ table explain_phase(phase: Phase) -> Str {
   :running         => "the clock is already running"
   :stopped         => "the clock is stopped, and G restarts it"
   :interval        => "the half is over, and K kicks off the next"
-  :full_time       => "the match is over"
+  :full_time       => "the match is over, and H reopens it"
 }

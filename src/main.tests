@@ -366,3 +366,20 @@ test "a match can be ended and reopened again" with scenarios {
     ]
   })
 }
+
+test "after a reopening is erased, K, S and G are refused with the way to go on" with scenarios {
+  with_tool(() => {
+    keys = "0:00 K\n1:00 N7T\n7:00 F\n8:00 H\n8:02 U\n9:00 K\n9:10 S\n9:20 G\n"
+    result = run_command("match --replay", input: keys)
+    expect result.exit_code == 1
+    for key in ["K", "S", "G"] {
+      expect result.stderr.contains("REFUSED {key}: the match is over, and H reopens it\n")
+    }
+
+    expect result.stdout.lines() == [
+      "[1st half, 0:00] 1st half kicks off. Namatakula 0, Votua 0.",
+      "[1st half, 1:00] Try by Waisea Koroi (Namatakula). Namatakula take the lead. Namatakula 5, Votua 0.",
+      "[Full time] The match is over. Namatakula win. Namatakula 5, Votua 0.",
+    ]
+  })
+}
