@@ -383,3 +383,19 @@ test "after a reopening is erased, K, S and G are refused with the way to go on"
     ]
   })
 }
+
+test "the note for an F says how to end safely, and how to go on" with scenarios {
+  with_tool(() => {
+    keys = "0:00 K\n1:00 V3T\n7:00 F\n"
+    result = run_command("match --replay", input: keys)
+    expect result.exit_code == 0
+    expect result.stderr.lines().last()
+      == "  > 3. The match is over (Ctrl-D ends the program and publishes what's waiting, "
+        + "and H reopens the match)"
+    expect result.stdout.lines() == [
+      "[1st half, 0:00] 1st half kicks off. Namatakula 0, Votua 0.",
+      "[1st half, 1:00] Try by Nemani Tabua (Votua). Votua take the lead. Namatakula 0, Votua 5.",
+      "[Full time] The match is over. Votua win. Namatakula 0, Votua 5.",
+    ]
+  })
+}
