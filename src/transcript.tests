@@ -288,6 +288,10 @@ test "the desk gives each line of the transcript when it's due" (
     expect published == step.published
     expect outputs.any(output => output is :note(text) and text.starts_with("REFUSED"))
       == step.is_refused
+
+    // However a match ends, the scorer is told how to leave without losing what's waiting.
+    expect outputs.any(output => output is :note(text) and text.contains("Ctrl-D"))
+      == (step.keys == "F" and not step.is_refused)
   }
 }
 
