@@ -13,8 +13,9 @@ Type `K`, and later `N7T`, each followed by Enter. Followers get lines like this
 Updates go to standard output, to be piped to whatever sends them on. The scorer sees each entry's
 number, or why it was refused, at once on standard error. Nothing is saved.
 
-End the match with Ctrl-D, which publishes what's still waiting. Ctrl-C tries to as well, but it also
-ends any program that the updates are piped to, and then the waiting ones are lost.
+End the program with Ctrl-D, which publishes what's still waiting, as the scorer's note for an `F`
+says. Ctrl-C tries to as well, but it also ends any program that the updates are piped to, and then the
+waiting ones are lost.
 
 | Type | For |
 |-|-|

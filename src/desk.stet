@@ -148,8 +148,14 @@ fn Desk.record(edit self, event: Event) {
     return @note("{confirmation} ({explain_phase(entry.clock.phase)})")
   }
 
+  // Ctrl-C would also end a program that the updates are piped to, before it had the result.
+  if event is :whistle(:full_time) { return @note("{confirmation} ({full_time_hint})") }
+
   @note(confirmation)
 }
+
+const full_time_hint =
+  "Ctrl-D ends the program and publishes what's waiting, and H reopens the match"
 
 // A scorer who sees a typo types U by reflex. That mustn't erase the good entry before it.
 fn Desk.undo_latest(edit self) {
