@@ -1,17 +1,7 @@
 # Notes
 
 ## Open questions
-- **How soon after a try must its conversion come?** SPEC.md says only "after that team's try". Here
-  it has to be the next scoring entry, with no kick-off between, since that catches a wrong team
-  letter. The price: to change the kicker of an old conversion, the scorer retypes the try too,
-  and followers get it as a new try, with the present clock. The alternative is to accept a conversion
-  for that team's latest try that has none.
-- **Should a match survive a restart?** SPEC.md asks for a filter, so nothing is saved. If the
-  laptop dies, the match has to be typed again.
-- **Should the program take over the keyboard?** It reads ordinary lines, so the terminal's own keys
-  still act. Ctrl-C ends the whole pipeline, which loses the entries that were waiting. Ctrl-S freezes
-  the scorer's notes, and entries that are typed before Ctrl-Q can get a late clock. Catching both
-  would mean doing its own line editing.
+None.
 
 ## Rules that must always hold
 1. The score in an update is the sum of the scoring entries that have been published and still stand.
@@ -33,6 +23,10 @@
   player who is still in the sin bin isn't announced as back.
 - A signal or a failed read ends the input too, live or in a replay, and a half-typed line is dropped.
   After a signal, the program gives up on updates that can't be written within five seconds.
+- The program reads ordinary lines, so the terminal's own keys still act. Ctrl-S freezes the scorer's
+  notes, and entries that are typed before Ctrl-Q can get a late clock.
+- A conversion has to be the next scoring entry after its try, with no kick-off between. So to change
+  the kicker of an old conversion, the scorer retypes the try too, and followers get it as a new try.
 - Undoing a try also undoes its conversion.
 - A clock entry (K, S, G, H or F) can be undone only while it's the latest. The clock is then as if it
   had never been typed, and a return that turns out to be early is corrected.
