@@ -36,7 +36,8 @@ If the match goes on after an `F`, ask whether play stopped when it was typed:
   the time since counts as play, and as time served in the sin bin. Any entries after the `F` have to
   be undone first.
 
-To keep a mistaken `F` from followers at half-time, type `U` within the wait, and then `H` at once.
+If play stopped but the `F` is still waiting, `U` and then `H` keeps it from followers, and only the
+seconds up to that `H` count as play.
 
 `--hold 8s` changes the wait. `--replay` runs a whole match at once, from lines that begin with the
 time at which they were typed:
@@ -67,8 +68,11 @@ tournament, but one file will do:
 Proved, for any entries, undos, wait and sin bin:
 - **The score.** An update's score is the sum of the published scoring entries that still stand, and
   its line ends with each team's name and points. It mentions the lead just when that has changed,
-  and names the right team. Its playing time is no earlier than any of those entries', and every line
-  after a standing final whistle gives the result.
+  and names the right team. Its playing time is no earlier than any of those entries'.
+- **Full time.** A line gives the result just when followers have a standing `F`, and no standing
+  reopening after it. `H` at full time is always accepted, as one entry that scores nothing, and leads
+  to the break after the latest half, where `K` is always accepted. From a standing `F` up to the next
+  kick-off, no playing time is added, and so no sin bin is served.
 - **Accepting a score.** After the kick-off, a player who has had no card can always score, and can
   convert the team's try if that's the latest entry.
 - **Conversions.** Every standing conversion has an earlier, standing try by the same team, and no try
@@ -93,7 +97,7 @@ Proved, for any entries, undos, wait and sin bin:
 The proofs start from a setup and keystrokes that have been read, and from the time that the desk is
 given. They don't say which other entries and undos are accepted, that the rest of the desk leaves its
 queue alone, or that the queue is taken promptly. Of a line's words, they cover only the score, the
-lead and where the sin bin's length comes from.
+lead or result, and where the sin bin's length comes from.
 
 Tested against a slow model, on random matches in whole seconds, through the desk, a replay and a live
 run: every line that followers get, word for word, and when it comes. That includes the names, how a

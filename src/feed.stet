@@ -1,7 +1,9 @@
 // Decides what followers are told, and when. The feed runs a fixed time behind the scorer, and so
 // anything that's undone within that time leaves no trace.
 import ./clock { MatchClock }
-import ./scoresheet { Entry, Event, Player, Score, Scoresheet, playing_time, playing_time_grows }
+import ./scoresheet {
+  Entry, Event, Player, Score, Scoresheet, is_over, playing_time, playing_time_grows,
+}
 import ./setup { Side }
 
 pub type News =
@@ -99,13 +101,12 @@ spec fn Feed.adds_up_to(self, score: Score) -> Bool {
 }
 
 // Whether a clock is no earlier than any entry that followers have, and so goes with their score.
+// It says full time just when those entries say that the match is over.
 spec fn Feed.is_current(self, clock: MatchClock) -> Bool {
-  every entry in @sheet.entries {
-    if entry.number <= @published {
-      entry.clock.played <= clock.played
-        and (entry.event is not :whistle(:full_time) or clock.phase is :full_time)
+  (clock.phase is :full_time) == is_over(@sheet.entries, @published)
+    and every entry in @sheet.entries {
+      if entry.number <= @published { entry.clock.played <= clock.played }
     }
-  }
 }
 
 pub fn Feed.new(sin_bin: Duration, hold: Duration) -> Feed {

@@ -88,12 +88,20 @@ pub type Scoresheet {
     }
   }
 
-  // Nothing comes before the first kick-off, and nothing moves the clock after the final whistle.
+  // Nothing comes before the first kick-off, and it's full time just while the match is over.
   claim every entry in @entries { entry.clock.phase is not :before_kick_off }
+  claim every entry in @entries {
+    (entry.clock.phase is :full_time) == is_over(@entries, entry.number)
+  }
+
+  // Reopened or not, nothing is played from a final whistle up to the next kick-off.
   claim every end in @entries {
     every entry in @entries {
-      if end.event is :whistle(:full_time) and end.number <= entry.number {
-        entry.clock.phase is :full_time and entry.clock.played == end.clock.played
+      if end.event is :whistle(:full_time)
+          and end.number <= entry.number
+          and not is_blown_between(@entries, :kick_off, end.number, entry.number - 1) {
+        entry.clock.played == end.clock.played
+          and (entry.clock.phase is :full_time | :interval or entry.event is :whistle(:kick_off))
       }
     }
   }
@@ -115,6 +123,23 @@ pub type Scoresheet {
 
 spec fn is_kick_off_by(entry: Entry, number: Int) -> Bool {
   entry.event is :whistle(:kick_off) and entry.number <= number
+}
+
+// Whether this whistle comes after the entry numbered `from`, and no later than the one numbered
+// `to`.
+spec fn is_blown_between(entries: [Entry], whistle: Whistle, from: Int, to: Int) -> Bool {
+  any entry in entries {
+    entry.event == :whistle(whistle) and from < entry.number <= to
+  }
+}
+
+// Whether the entries up to this number have a final whistle that no reopening has followed.
+pub spec fn is_over(entries: [Entry], number: Int) -> Bool {
+  any end in entries {
+    end.event is :whistle(:full_time)
+      and end.number <= number
+      and not is_blown_between(entries, :reopen, end.number, number)
+  }
 }
 
 // The microseconds of play up to a time: all the real time from each kick-off or restart to the
@@ -222,10 +247,13 @@ pub fn Scoresheet.record(edit self, event: Event, now: Duration) -> Entry {
 
   claim if succeeds { result.typed_at == now }
 
-  // What's recorded is what was typed, except that the sheet decides which yellow card it is.
+  // What's recorded is what was typed, except that the sheet decides which yellow card it is, and
+  // whether an H reopens the match.
   claim if succeeds {
     if event is :card(player, :yellow | :second_yellow) {
       result.event is :card(carded, :yellow | :second_yellow) and carded == player
+    } else if event is :whistle(:end_half) and is_over(old @entries, old @last_number) {
+      result.event is :whistle(:reopen)
     } else {
       result.event == event
     }
@@ -367,15 +395,26 @@ pub fn Scoresheet.undo(edit self, number: Int) -> List<Entry> {
   prove every entry in @entries {
     playing_time(@entries, entry.typed_at) == playing_time(before, entry.typed_at)
       and is_in_play(@entries, entry.number) == is_in_play(before, entry.number)
+      and is_over(@entries, entry.number) == is_over(before, entry.number)
   } by {
     undo_keeps_playing_time(before, number, entry.typed_at)
     undo_keeps_in_play(before, number, entry.number)
+    undo_keeps_over(before, number, entry.number)
   }
 
   prove every entry in @entries {
     entry.clock.half == @entries.count(other => is_kick_off_by(other, entry.number))
   } by {
     undo_keeps_half(before, number, entry.number)
+  }
+
+  prove every end in @entries {
+    every entry in @entries {
+      is_blown_between(@entries, :kick_off, end.number, entry.number - 1)
+        == is_blown_between(before, :kick_off, end.number, entry.number - 1)
+    }
+  } by {
+    undo_keeps_kick_offs(before, number, end.number, entry.number - 1)
   }
 
   removed

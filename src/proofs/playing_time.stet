@@ -67,6 +67,24 @@ proof fn undo_keeps_in_play(entries: [Entry], undone: Int, number: Int) {
   }
 }
 
+proof fn undo_keeps_over(entries: [Entry], undone: Int, number: Int) {
+  require every entry in entries {
+    if entry.falls_with(undone) and entry.event is :whistle(_) { entry.number > number }
+  }
+
+  claim is_over(entries.filter(entry => not entry.falls_with(undone)), number)
+    == is_over(entries, number)
+}
+
+proof fn undo_keeps_kick_offs(entries: [Entry], undone: Int, from: Int, to: Int) {
+  require every entry in entries {
+    if entry.falls_with(undone) { not is_kick_off_by(entry, to) }
+  }
+
+  claim is_blown_between(entries.filter(entry => not entry.falls_with(undone)), :kick_off, from, to)
+    == is_blown_between(entries, :kick_off, from, to)
+}
+
 proof fn undo_keeps_half(entries: [Entry], undone: Int, number: Int) {
   require every entry in entries {
     if entry.falls_with(undone) { not is_kick_off_by(entry, number) }
