@@ -287,7 +287,7 @@ fn Feed.score(self) -> Score { @sheet.score_through(@published) }
 
 // How far the feed has got. It doesn't pass an entry until that has been published.
 fn Feed.clock_for_followers(self) -> MatchClock {
-  claim @has_reached(result.played)
+  claim @has_reached(result.played) and @is_current(result)
   claim every entry in @sheet.entries {
     if entry.number > @published { result.played <= entry.clock.played }
   }
