@@ -23,3 +23,18 @@ awk 'BEGIN { print "K"; for (i = 0; i < 20000; i++) print "B1T\nU"; print "A1T\n
 "$PROGRAM" match --hold 1h < keys > updates 2> notes
 test "$(grep -c 'Erased' notes)" = 20000
 test "$(tail -n 1 updates)" = "[Full time] The match is over. Ba win. Ba 5, Nadi 0."
+
+# A match is ended and reopened 2,500 times, with a second of play in each period. The sin bin has to
+# last until the 120th.
+awk 'BEGIN {
+  print "0:00 K\n0:00 A1Y"
+  for (m = 0; m < 2500; m++) print m ":01 F\n" m ":10 B1T\n" m ":30 H\n" m + 1 ":00 K"
+}' > keys
+
+"$PROGRAM" match --replay < keys > updates 2> notes
+test "$(grep -c 'not over after all' updates)" = 2500
+test "$(wc -l < updates)" -eq $((2500 * 4 + 3))
+test "$(grep 'is back' updates)" = \
+  "[Extra period 118, 0:01] Jone (Ba) is back from the sin bin. Ba 0, Nadi 595."
+test "$(tail -n 1 updates)" = \
+  "[Extra period 2499, 0:00] Extra period 2499 kicks off. Ba 0, Nadi 12500."
