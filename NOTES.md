@@ -1,7 +1,14 @@
 # Notes
 
 ## Open questions
-None.
+1. A card that stands between a try and its conversion can be amended to a try by the same team. Whose
+   conversion is it then? No later entry would have been refused, so the amendment is accepted. The
+   conversion keeps its words and belongs to the new try, as if the match had been typed that way. So
+   it's that try's undo or amendment that takes it along.
+2. An amendment can give a yellow card to a player whose later red card is already published. If the
+   sin bin ended before the red card, should followers hear of the return? The ticket says that a
+   return that's made true follows, so they do, as a late entry with its own time. Before amendments,
+   no return ever followed that player's sending-off.
 
 ## Rules that must always hold
 1. The score in an update is the sum of the scoring entries that have been published and still stand.
@@ -15,6 +22,12 @@ None.
    over.
 9. No time between an F and the kick-off after its reopening counts as play, or shortens a sin bin.
 10. Reopening a match never changes the score, and never loses or repeats an entry.
+11. After any amendment, the standing entries are a match that could have been typed just so, at the
+    same times, with no line refused.
+12. An amendment changes no entry's number, place or match clock, and no other entry but the try's
+    conversion.
+13. No published entry is amended without a correction that gives its old and new words, and no
+    correction names an entry that's still waiting.
 
 ## Other rules
 - The feed runs the length of the wait behind the scorer, returns included. An update has the match
@@ -25,9 +38,21 @@ None.
   After a signal, the program gives up on updates that can't be written within five seconds.
 - The program reads ordinary lines, so the terminal's own keys still act. Ctrl-S freezes the scorer's
   notes, and entries that are typed before Ctrl-Q can get a late clock.
-- A conversion has to be the next scoring entry after its try, with no kick-off between. So to change
-  the kicker of an old conversion, the scorer retypes the try too, and followers get it as a new try.
+- A conversion has to be the next scoring entry after its try, with no kick-off between.
 - Undoing a try also undoes its conversion.
+- Any standing score or card can be amended to any score or card. The amendment gets no number, and
+  doesn't restart the entry's wait. One that changes nothing is accepted, and publishes nothing.
+- An amended try keeps its conversion, made or missed, while it's a try by the same team. If it goes to
+  the other team, so does the conversion, with no kicker named. If it's no longer a try, the conversion
+  is undone, even if an earlier try has none. The scorer gets a note of either change.
+- An amendment is refused if its keys would have been refused at that point in the match. It's also
+  refused if a later entry would then have been, or would turn from a first yellow card into a second
+  or back. The reason names the earliest such entry.
+- An amendment's correction has its label, and any word on a stopped clock, the lead or the result, as
+  an undo's does. It has no "Off for". It covers any return that the amendment makes untrue, with no
+  more words.
+- An amended card's sin bin runs from the entry's own playing time. A return that an amendment makes
+  true, and that's already past, follows as it does when a red card is undone.
 - A clock entry (K, S, G, H or F) can be undone only while it's the latest. The clock is then as if it
   had never been typed, and a return that turns out to be early is corrected.
 - The H that reopens a match is a clock entry too, and undoing it puts the match back at full time. The
@@ -35,7 +60,8 @@ None.
   break. A later F ends the match again, and can be reopened again.
 - K, S, G and another F are refused at full time, with a hint that H reopens the match. A K there may
   be meant for the tournament's next match.
-- A plain U straight after a refused line undoes nothing, since it's probably meant for the typo.
+- A plain U straight after a refused line undoes nothing, since it's probably meant for the typo. Nor
+  does one straight after an amendment, which can only be amended again.
 - The clock counts up from 0:00 in each half, and the scorer ends the half. K after the second half
   starts extra time.
 - Scores and cards are refused before the kick-off. At half-time and after full time, they're
