@@ -306,19 +306,10 @@ pub fn Scoresheet.record(edit self, event: Event, now: Duration) -> Entry {
       clock = clock.after_whistle(whistle) else fail Refusal.out_of_turn(clock.phase)
       recorded = :whistle(whistle)
     }
-    :score(scoring) => {
+    :score(_) | :card(_, _) => {
       if clock.phase is :before_kick_off { fail Refusal.out_of_turn(clock.phase) }
-      if scoring.method.kind is :conversion {
-        converts = @try_to_convert(scoring.side) else fail Refusal.no_try(scoring.side)
-      }
-
-      if scoring.shirt is some(shirt) {
-        @check_on_field(Player { side: scoring.side, shirt }, clock)
-      }
-    }
-    :card(player, card) => {
-      if clock.phase is :before_kick_off { fail Refusal.out_of_turn(clock.phase) }
-      recorded = :card(player, @card_to_show(player, card, clock))
+      converts = try_converted_by(event, @entries)
+      recorded = @allowed_by_cards(event, clock, @entries)
     }
   }
 
@@ -334,13 +325,26 @@ pub fn Scoresheet.record(edit self, event: Event, now: Duration) -> Entry {
 // The playing time at which a yellow card has been served.
 pub fn Scoresheet.return_time(self, card: Entry) -> Duration { card.clock.played + @sin_bin }
 
-fn Scoresheet.check_not_sent_off(self, player: Player) {
-  if @entries.any(entry => entry.event.sends_off(player)) { fail Refusal.sent_off(player) }
+// The event as it's recorded after some entries, of which only the cards matter.
+fn Scoresheet.allowed_by_cards(self, event: Event, clock: MatchClock, earlier: [Entry]) -> Event {
+  if event is :card(player, card) {
+    return :card(player, @card_to_show(player, card, clock, earlier))
+  }
+
+  if event is :score(scoring) and scoring.shirt is some(shirt) {
+    @check_on_field(Player { side: scoring.side, shirt }, clock, earlier)
+  }
+
+  event
 }
 
-fn Scoresheet.check_on_field(self, player: Player, clock: MatchClock) {
-  @check_not_sent_off(player)
-  for entry in @entries {
+fn check_not_sent_off(player: Player, earlier: [Entry]) {
+  if earlier.any(entry => entry.event.sends_off(player)) { fail Refusal.sent_off(player) }
+}
+
+fn Scoresheet.check_on_field(self, player: Player, clock: MatchClock, earlier: [Entry]) {
+  check_not_sent_off(player, earlier)
+  for entry in earlier {
     if entry.event == :card(player, :yellow) and clock.played < @return_time(entry) {
       fail Refusal.in_sin_bin(player, @return_time(entry) - clock.played)
     }
@@ -349,21 +353,27 @@ fn Scoresheet.check_on_field(self, player: Player, clock: MatchClock) {
 
 // A yellow card can be raised to a red while it's being served. Another yellow then is more likely
 // to be the same card typed twice.
-fn Scoresheet.card_to_show(self, player: Player, card: Card, clock: MatchClock) -> Card {
-  @check_not_sent_off(player)
+fn Scoresheet.card_to_show(
+  self,
+  player: Player,
+  card: Card,
+  clock: MatchClock,
+  earlier: [Entry],
+) -> Card {
+  check_not_sent_off(player, earlier)
   if card is :red { return :red }
-  @check_on_field(player, clock)
-  if @entries.any(entry => entry.event == :card(player, :yellow)) {
-    :second_yellow
-  } else {
-    :yellow
-  }
+  @check_on_field(player, clock, earlier)
+  if earlier.any(entry => entry.event == :card(player, :yellow)) { :second_yellow } else { :yellow }
 }
 
-// The chance to convert a try ends with the next score, conversion attempt or kick-off.
-fn Scoresheet.try_to_convert(self, side: Side) -> Int? {
-  latest = try @entries.last_where(entry => entry.event is :score(_) | :whistle(:kick_off))
-  if latest.event.is_try_for(side) { latest.number } else { none }
+// For a conversion, its try's number. The chance to convert a try ends with the next score,
+// conversion attempt or kick-off.
+fn try_converted_by(event: Event, earlier: [Entry]) -> Int? {
+  :score(kick) = event else return none
+  if kick.method.kind is not :conversion { return none }
+  latest = earlier.last_where(entry => entry.event is :score(_) | :whistle(:kick_off))
+  if latest is some(entry) and entry.event.is_try_for(kick.side) { return entry.number }
+  fail Refusal.no_try(kick.side)
 }
 
 // Removes an entry, and a try's conversion with it. Returns what was removed.
