@@ -222,6 +222,15 @@ fn explain_refusal(refusal: Refusal, setup: Setup) -> Text {
     :no_such_entry(number) => "no entry {number} is standing, and ? lists the ones that are"
     :not_latest(number) => "entry {number} set the clock, so undo the entries after it first"
     :has_second_yellow(number) => "undo the second yellow card first, with U{number}"
+    :clock_entry(number) =>
+      "entry {number} set the clock, and only a score or a card can be amended"
+    :refused_then(reason) => "at that point in the match, {explain_refusal(reason, setup)}"
+    :later_refused(number, reason) => {
+      "entry {number} would then be refused, since {explain_refusal(reason, setup)}"
+    }
+    :later_yellow_changes(number) => {
+      "that would change whether entry {number} is a second yellow card"
+    }
   }
 }
 

@@ -19,6 +19,9 @@ pub type Event = whistle(Whistle) | score(Scoring) | card(Player, Card)
 // number.
 pub data Entry { number: Int, typed_at: Duration, clock: MatchClock, event: Event, converts: Int? }
 
+// What an amendment did to one entry. `amended` is none for a conversion that has lost its try.
+pub data Change { original: Entry, amended: Entry? }
+
 pub data Score { home: Int, away: Int }
 
 pub type Refusal =
@@ -29,6 +32,10 @@ pub type Refusal =
   | no_such_entry(Int)
   | not_latest(Int)
   | has_second_yellow(Int)
+  | clock_entry(Int)
+  | refused_then(Refusal)  // An amendment's own keys would have been refused.
+  | later_refused(Int, Refusal)
+  | later_yellow_changes(Int)
 
 // A number is never used again, even after its entry is undone.
 pub type Scoresheet {
@@ -431,3 +438,69 @@ pub fn Scoresheet.undo(edit self, number: Int) -> List<Entry> {
 }
 
 pub fn Entry.falls_with(self, number: Int) -> Bool { @number == number or @converts == number }
+
+// Puts a score or a card in place of another. Returns what changed, which may be nothing.
+pub fn Scoresheet.amend(edit self, number: Int, event: Event) -> List<Change> {
+  require event is not :whistle(_)
+
+  index =
+    @entries.find_where(entry => entry.number == number) else fail Refusal.no_such_entry(number)
+  if @entries[index].event is :whistle(_) { fail Refusal.clock_entry(number) }
+
+  replacement = @retyped(index, event) catch reason { fail Refusal.refused_then(reason) }
+  proposed = @entries.filter_map(entry => entry.after_amendment(replacement))
+  @check_entries_after(number, proposed)
+
+  changes = @entries
+    .filter(entry => entry.falls_with(number) and entry.after_amendment(replacement) != entry)
+    .map(entry => Change { original: entry, amended: entry.after_amendment(replacement) })
+  @entries = proposed
+  changes
+}
+
+// The entry that this event would have made, had it been typed in place of the one at the index.
+fn Scoresheet.retyped(self, index: Int, event: Event) -> Entry {
+  earlier = @entries[..index]
+  Entry {
+    ..@entries[index],
+    converts: try_converted_by(event, earlier),
+    event: @allowed_by_cards(event, @entries[index].clock, earlier),
+  }
+}
+
+// What becomes of an entry when the one with the replacement's number is amended.
+fn Entry.after_amendment(self, replacement: Entry) -> Entry? {
+  if @number == replacement.number { return replacement }
+  :score(kick) = @event else return self
+  converted = @converts else return self
+
+  // A new try between a conversion and its old one takes the conversion over.
+  if converted <= replacement.number < @number and replacement.event.is_try_for(kick.side) {
+    return Entry { ..self, converts: replacement.number }
+  }
+
+  if converted != replacement.number { return self }
+  :score(touchdown) = replacement.event else return none
+  if touchdown.method.kind is not :convertible { return none }
+  Entry { ..self, event: :score(Scoring { ..kick, side: touchdown.side, shirt: none }) }
+}
+
+// Fails at the first entry after this number that couldn't have been typed just as it stands.
+fn Scoresheet.check_entries_after(self, number: Int, entries: [Entry]) {
+  // The cards are kept apart, so that each entry doesn't search the whole match for them.
+  var cards = List<Entry>()
+  for index, entry in entries {
+    if entry.number > number {
+      recorded = {
+        _ = try_converted_by(entry.event, entries[..index])
+        @allowed_by_cards(entry.event, entry.clock, cards)
+      } catch reason {
+        fail Refusal.later_refused(entry.number, reason)
+      }
+
+      if recorded != entry.event { fail Refusal.later_yellow_changes(entry.number) }
+    }
+
+    if entry.event is :card(_, _) { cards.push(entry) }
+  }
+}

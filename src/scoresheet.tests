@@ -104,3 +104,75 @@ test "a second yellow card is for good, and has to be undone before the first" {
   _ = sheet.undo(2)
   expect sheet.record(:card(seven, :yellow), 1h).event == :card(seven, :yellow)
 }
+
+fn Scoresheet.events(self) -> List<Event> { @entries[1..].map(entry => entry.event) }
+
+test "any score or card can become any other, and keeps its number, place and clock" {
+  kinds = [scored(:home, "T", 7), scored(:away, "P"), :card(seven, :yellow), :card(seven, :red)]
+  (typed, meant, later) = (each(kinds), each(kinds), scored(:away, "T"))
+  var sheet = sheet_with([typed, later])
+  expect sheet.amend(2, meant).size == if typed == meant { 0 } else { 1 }
+  expect sheet == sheet_with([meant, later])
+}
+
+test "a conversion stays with its team's try, and follows it to the other team unnamed" {
+  code = each("C", "M")
+  var sheet = sheet_with([scored(:home, "T", 7), scored(:home, code, 10)])
+  expect sheet.amend(2, scored(:home, "T", 2)).size == 1
+  expect sheet == sheet_with([scored(:home, "T", 2), scored(:home, code, 10)])
+  expect sheet.amend(2, scored(:away, "T", 3)).size == 2
+  expect sheet == sheet_with([scored(:away, "T", 3), scored(:away, code)])
+}
+
+test "a conversion goes when its try does, even if an earlier try has none" {
+  (touchdown, kick) = (scored(:home, "T"), scored(:home, "C", 7))
+  meant = each(scored(:home, "PT"), scored(:home, "M"), :card(seven, :red))
+  var sheet = sheet_with([touchdown, touchdown, kick])
+  expect sheet.amend(3, meant) is [_, lost] and lost.original.number == 4 and lost.amended is none
+  expect sheet.events() == [touchdown, meant]
+}
+
+test "only a try by the same team can come between a try and its conversion" {
+  (touchdown, kick) = (scored(:home, "T"), scored(:home, "C"))
+  var sheet = sheet_with([touchdown, :card(seven, :yellow), kick])
+  other = each(scored(:away, "T"), scored(:home, "P"), kick)
+  expect sheet.amend(3, other) fails :later_refused(4, :no_try(:home))
+  expect sheet.amend(3, touchdown).size == 1
+  expect sheet == sheet_with([touchdown, touchdown, kick])
+}
+
+test "only a standing score or card can be amended" {
+  var sheet = sheet_with([scored(:home, "T")])
+  _ = sheet.undo(2)
+  expect sheet.amend(each(0, 2, 3), scored(:home, "P")) fails :no_such_entry(_)
+  expect sheet.amend(1, scored(:home, "P")) fails :clock_entry(1)
+}
+
+test "the new keys are judged at the entry's own point in the match" {
+  goal = scored(:away, "P")
+  var sheet = sheet_with([goal, :card(seven, :yellow), goal])
+  _ = sheet.record(scored(:home, "T", 7), 1h)
+  expect sheet.amend(4, scored(:home, "T", 7)) fails :refused_then(:in_sin_bin(_, _))
+  expect sheet.amend(4, scored(:home, "C")) fails :refused_then(:no_try(:home))
+  expect sheet.amend(2, scored(:home, "T", 7)).size == 1
+}
+
+test "an amendment is refused for the earliest later entry that it rules out" {
+  events = [scored(:away, "P"), scored(:home, "T"), scored(:home, "C", 7), scored(:home, "P", 7)]
+  var sheet = sheet_with(events)
+  expect sheet.amend(2, :card(seven, :yellow)) fails :later_refused(4, :in_sin_bin(_, _))
+  expect sheet.amend(2, :card(seven, :red)) fails :later_refused(4, :sent_off(_))
+  expect sheet == sheet_with(events)
+}
+
+test "an amended yellow card may be a second one, but no later card may change" {
+  (goal, yellow) = (scored(:away, "P"), Event.card(seven, :yellow))
+  var sheet = sheet_with([goal])
+  _ = sheet.record(yellow, 5m)
+  _ = sheet.record(goal, 10m)
+  expect sheet.amend(2, yellow) fails :later_yellow_changes(3)
+  _ = sheet.amend(4, yellow)
+  expect sheet.events() == [goal, yellow, :card(seven, :second_yellow)]
+  expect sheet.amend(each(3, 4), yellow).is_empty()
+  expect sheet.amend(3, goal) fails :later_yellow_changes(4)
+}
