@@ -2,15 +2,16 @@
 // anything that's undone within that time leaves no trace.
 import ./clock { MatchClock }
 import ./scoresheet {
-  Entry, Event, Player, Score, Scoresheet, is_over, playing_time, playing_time_grows,
+  Change, Entry, Event, Player, Score, Scoresheet, is_over, playing_time, playing_time_grows,
 }
 import ./setup { Side }
 
 pub type News =
   | happened(Entry)
   | withdrawn(List<Entry>)
+  | amended(List<Change>)
   | returned(SinBin)
-  // An undone red card had hidden it, and play has moved on.
+  // An undo or an amendment has made it true, and play has moved on.
   | returned_earlier(SinBin, MatchClock)
   | return_withdrawn(SinBin)  // An undo has set the clock back to before the return.
 
@@ -54,7 +55,7 @@ spec fn return_in(update: Update) -> (SinBin, MatchClock)? {
   match update.news {
     :returned(sin_bin) => (sin_bin, update.clock)
     :returned_earlier(sin_bin, clock) => (sin_bin, clock)
-    :happened(_) | :withdrawn(_) | :return_withdrawn(_) => none
+    :happened(_) | :withdrawn(_) | :amended(_) | :return_withdrawn(_) => none
   }
 }
 
@@ -168,12 +169,13 @@ pub fn Feed.next_update(edit self) -> Update? {
       }
   }
 
-  // Nobody is announced as back once followers know that they're off for good, or if they were sent
-  // off while in the sin bin.
+  // Nobody returns who was sent off while in the sin bin. Once followers know that a player is off
+  // for good, an earlier return can only be a late entry.
   claim if result is some(update) and return_in(update) is some((sin_bin, _)) {
     every entry in @sheet.entries {
       if is_sending_off(entry, sin_bin.player) {
-        entry.number > @published and entry.clock.played >= sin_bin.ends
+        entry.clock.played >= sin_bin.ends
+          and (entry.number > @published or update.news is :returned_earlier(_, _))
       }
     }
   }
@@ -201,7 +203,7 @@ pub fn Feed.next_update(edit self) -> Update? {
     :happened(entry) => @published = entry.number
     :returned(sin_bin) | :returned_earlier(sin_bin, _) => @announced_returns.push(sin_bin)
     :return_withdrawn(sin_bin) => @announced_returns.retain(other => other != sin_bin)
-    :withdrawn(_) => panic("only an undo withdraws entries")
+    :withdrawn(_) | :amended(_) => panic("only the scorer withdraws or amends entries")
   }
 
   Update { clock, news, score_before, score: @score() }
@@ -283,6 +285,25 @@ pub fn Feed.undo(edit self, number: Int) -> Update? {
   Update { clock: @clock_for_followers(), news: :withdrawn(seen), score_before, score: @score() }
 }
 
+// Returns the correction, if followers had been told of anything that changes.
+pub fn Feed.amend(edit self, number: Int, event: Event) -> Update? {
+  score_before = @score()
+  changes = @sheet.amend(number, event)
+  seen = changes.filter(change => @is_published(change.original))
+  amended = @sheet.entry(number) else panic("an amended entry still stands")
+
+  // The correction covers any return that's no longer true.
+  @announced_returns.retain(sin_bin => not sin_bin.is_ruled_out_by(amended))
+  if seen.is_empty() { return none }
+  Update { clock: @clock_for_followers(), news: :amended(seen), score_before, score: @score() }
+}
+
+// There's no return if the card is no longer this player's yellow, or a sending-off came first.
+fn SinBin.is_ruled_out_by(self, entry: Entry) -> Bool {
+  if entry.number == @card { return entry.event != :card(@player, :yellow) }
+  entry.event.sends_off(@player) and entry.clock.played < @ends
+}
+
 fn Feed.score(self) -> Score { @sheet.score_through(@published) }
 
 // How far the feed has got. It doesn't pass an entry until that has been published.
@@ -321,11 +342,11 @@ fn Feed.next_return(self) -> SinBin? {
   for entry in @sheet.entries {
     if @is_published(entry)
         and entry.event is :card(player, :yellow)
-        and not @announced_returns.any(sin_bin => sin_bin.card == entry.number)
-        and not @sheet.entries.any(
-          other => @is_published(other) and other.event.sends_off(player)
-        ) {
-      return SinBin { card: entry.number, player, ends: @sheet.return_time(entry) }
+        and not @announced_returns.any(sin_bin => sin_bin.card == entry.number) {
+      sin_bin = SinBin { card: entry.number, player, ends: @sheet.return_time(entry) }
+      if not @sheet.entries.any(other => @is_published(other) and sin_bin.is_ruled_out_by(other)) {
+        return sin_bin
+      }
     }
   }
 

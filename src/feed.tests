@@ -167,3 +167,61 @@ test "the match is over for followers until they get the reopening, even once th
     and late_return.clock.phase is :full_time
     and reopening.clock.phase is :interval
 }
+
+test "a waiting entry is amended quietly, and is published when it would have been" {
+  var feed = kicked_off()
+  _ = feed.record(scored(:home, "T"))
+  expect feed.news_at(14s).is_empty() and feed.amend(2, scored(:away, "P")) is none
+  expect feed.news_at(15s) is [:happened(entry)] and entry.event == scored(:away, "P")
+}
+
+test "an amendment's correction leaves out a conversion that's still waiting" {
+  (meant, later_scores) = each((scored(:away, "T"), 1), (scored(:away, "P"), 0))
+  var feed = kicked_off()
+  touchdown = feed.record(scored(:home, "T"))
+  feed.record_at(15s, scored(:home, "C"))
+  expect feed.amend(2, meant)?.news is some(:amended([change])) and change.original == touchdown
+  expect feed.news_at(1h).size == later_scores
+}
+
+test "an amendment that changes nothing publishes nothing, not even the return again" {
+  var feed = with_yellow_card()
+  _ = feed.news_at(5m)
+  expect feed.amend(2, :card(seven, :yellow)) is none and feed.news_at(1h).is_empty()
+}
+
+test "an amended card's sin bin runs from the entry's own time" {
+  two = Player { side: :home, shirt: 2 }
+  var feed = with_yellow_card()
+  _ = feed.news_at(each(1m, 135s))
+  expect feed.amend(2, :card(two, :yellow)) is not none
+  expect feed.news_at(135s) == [:returned(SinBin { ..served, player: two })]
+}
+
+test "a red card that's amended into a sin bin takes its return away, until it's amended out" {
+  var feed = with_yellow_card()
+  feed.record_at(129s, scored(:away, "P"))
+  _ = feed.news_at(5m)
+  expect feed.amend(3, :card(seven, :red)) is not none and feed.news_at(6m).is_empty()
+  expect feed.amend(3, scored(:away, "P")) is not none and feed.news_at(6m) == [:returned(served)]
+}
+
+test "a red card that's amended in after a return leaves the return alone" {
+  var feed = with_yellow_card()
+  feed.record_at(130s, scored(:away, "P"))
+  _ = feed.news_at(5m)
+  for event in [:card(seven, :red), scored(:away, "P")] {
+    expect feed.amend(3, event) is not none and feed.news_at(6m).is_empty()
+  }
+}
+
+test "a yellow card that's amended in before a red one has a late return, if it was served" {
+  (sent_off_at, is_served) = each((129s, false), (130s, true), (4m, true))
+  var feed = kicked_off()
+  _ = feed.record(scored(:away, "P"))
+  feed.record_at(sent_off_at, :card(seven, :red))
+  _ = feed.news_at(5m)
+  expect feed.amend(2, :card(seven, :yellow)) is not none
+  news = feed.news_at(1h)
+  expect if is_served { news is [:returned_earlier(_, _)] } else { news.is_empty() }
+}

@@ -122,6 +122,7 @@ fn Follower.hear(edit self, update: Update) {
       @events.retain((number, _) => number != entry.number)
       @returns.retain(card => card != entry.number)
     }
+    :amended(_) => panic("the model makes no amendments")
     :returned(sin_bin) | :returned_earlier(sin_bin, _) => @returns.push(sin_bin.card)
     :return_withdrawn(sin_bin) => {
       expect @returns.has(sin_bin.card)

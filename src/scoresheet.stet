@@ -197,6 +197,10 @@ fn Event.points_for(self, side: Side) -> u32 {
   if self is :score(scoring) and scoring.side == side { scoring.method.points } else { 0 }
 }
 
+pub fn Scoresheet.entry(self, number: Int) -> Entry? {
+  @entries.first_where(entry => entry.number == number)
+}
+
 // The score from the standing entries up to this number. It's never stored, so it can't go stale.
 pub fn Scoresheet.score_through(self, number: Int) -> Score {
   Score { home: @points_through(number, :home), away: @points_through(number, :away) }

@@ -1,7 +1,7 @@
 // Puts updates into words. Each line has the clock and the score, so that it can be read alone.
 import ./clock { MatchClock, format_time }
 import ./feed { News, Update }
-import ./scoresheet { Card, Entry, Player, Score }
+import ./scoresheet { Card, Change, Entry, Player, Score }
 import ./setup { Setup, Side }
 
 spec fn written_score(score: Score, setup: Setup) -> [u8] {
@@ -86,11 +86,28 @@ fn news_sentences(news: News, clock: MatchClock, setup: Setup) -> List<Text> {
       ["CORRECTION: {player_name(sin_bin.player, setup)} is still in the sin bin"]
     }
     :withdrawn(entries) => {
-      quotes = entries.map(entry => "\"{headline(entry, setup)}\" ({clock_label(entry.clock)})")
-      correction = "CORRECTION: please disregard {quotes.join(" and ")}"
-      if clock.phase is :stopped { [correction, "The clock is stopped"] } else { [correction] }
+      quotes = entries.map(entry => quote(entry, setup))
+      correction_sentences("please disregard {quotes.join(" and ")}", clock)
+    }
+    :amended(changes) => {
+      clauses = changes.map(change => change_clause(change, setup))
+      correction_sentences(clauses.join(", and "), clock)
     }
   }
+}
+
+fn correction_sentences(text: Str, clock: MatchClock) -> List<Text> {
+  correction = "CORRECTION: {text}"
+  if clock.phase is :stopped { [correction, "The clock is stopped"] } else { [correction] }
+}
+
+fn quote(entry: Entry, setup: Setup) -> Text {
+  "\"{headline(entry, setup)}\" ({clock_label(entry.clock)})"
+}
+
+fn change_clause(change: Change, setup: Setup) -> Text {
+  amended = change.amended else return "please disregard {quote(change.original, setup)}"
+  "{quote(change.original, setup)} should read \"{headline(amended, setup)}\""
 }
 
 fn entry_sentences(entry: Entry, setup: Setup) -> List<Text> {
@@ -120,7 +137,12 @@ fn lead_sentence(update: Update, setup: Setup) -> Text? {
   } else if margin == 0 {
     result == "The scores are level"
   } else {
-    result == if update.news is :withdrawn(_) { "{ahead} lead" } else { "{ahead} take the lead" }
+    result
+      == if update.news is :withdrawn(_) | :amended(_) {
+        "{ahead} lead"
+      } else {
+        "{ahead} take the lead"
+      }
   }
 
   is_over = update.clock.phase is :full_time
@@ -129,7 +151,7 @@ fn lead_sentence(update: Update, setup: Setup) -> Text? {
     else return if is_over { "It's a draw" } else { "The scores are level" }
   verb = if is_over {
     "win"
-  } else if update.news is :withdrawn(_) {
+  } else if update.news is :withdrawn(_) | :amended(_) {
     "lead"
   } else {
     "take the lead"

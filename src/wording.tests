@@ -3,7 +3,7 @@ import ./samples { sample_setup, scored }
 import ./scoresheet { Event }
 
 // Kicks off, enters the events ten seconds apart, and returns the last line that's published.
-fn last_line(events: [Event], undo: Int? = none) -> Text {
+fn last_line(events: [Event], undo: Int? = none, amend: (Int, Event)? = none) -> Text {
   var feed = Feed.new(sin_bin: 2m, hold: 0s), updates = List<Update>()
   _ = feed.record(:whistle(:kick_off))
   for event in events {
@@ -13,6 +13,10 @@ fn last_line(events: [Event], undo: Int? = none) -> Text {
 
   while feed.next_update() is some(update) { updates.push(update) }
   if undo is some(number) and feed.undo(number) is some(update) { updates.push(update) }
+  if amend is some((number, event)) and feed.amend(number, event) is some(update) {
+    updates.push(update)
+  }
+
   update_line(updates[updates.size - 1], sample_setup())
 }
 
@@ -59,4 +63,19 @@ test "a correction quotes what it withdraws" {
   expect last_line([:whistle(:stop), :whistle(:restart)], undo: 3)
     == `[1st half, 0:10] CORRECTION: please disregard "Play resumes" (1st half, 0:10). `
       + "The clock is stopped. Namatakula 0, Votua 0."
+}
+
+test "an amendment's correction gives the old and the new words" {
+  converted = [scored(:home, "T"), scored(:home, "C", 10)]
+  expect last_line(converted, amend: (2, scored(:away, "T")))
+    == `[1st half, 0:20] CORRECTION: "Try for Namatakula" (1st half, 0:10) should read `
+      + `"Try for Votua", and "Conversion by Semi Waqa (Namatakula)" (1st half, 0:20) should read `
+      + `"Conversion for Votua". Votua lead. Namatakula 0, Votua 7.`
+
+  yellow = Event.card(Player { side: :away, shirt: 3 }, :yellow)
+  expect last_line(converted + [:whistle(:stop)], amend: (2, yellow))
+    == `[1st half, 0:30] CORRECTION: "Try for Namatakula" (1st half, 0:10) should read `
+      + `"Yellow card for Nemani Tabua (Votua)", and please disregard `
+      + `"Conversion by Semi Waqa (Namatakula)" (1st half, 0:20). `
+      + "The clock is stopped. The scores are level. Namatakula 0, Votua 0."
 }
