@@ -26,7 +26,20 @@ waiting ones are lost.
 | `H` after `F` | reopen the match, in the break after the latest half |
 | `S`, `G` | stop the clock, go again |
 | `U`, `U4` | undo the latest entry, or entry 4 |
+| `4=N2T` | amend entry 4, a score or a card, to be `N2T` |
 | `?` | list the entries, the clock and the score, for the scorer only |
+
+An amendment turns any standing score or card into any other. The entry keeps its number, its place and
+its match clock, and a sin bin runs from that clock. A waiting entry changes quietly. For a published
+one, followers get one correction, at once:
+
+    [1st half, 3:55] CORRECTION: "Try by Waisea Koroi (Namatakula)" (1st half, 3:00) should read "Try by Jone Vakalolo (Namatakula)". Namatakula 7, Votua 5.
+
+- If a try goes to the other team, its conversion goes too, with no kicker named. If it's no longer a
+  try, the conversion is undone.
+- An amendment is refused if the match couldn't have been typed that way, or if it would change whether
+  a later yellow card is a second one. The reason names any later entry that's in the way.
+- An amendment can't be undone, only amended again, so a plain `U` straight after one undoes nothing.
 
 If the match goes on after an `F`, ask whether play stopped when it was typed:
 - **Play stopped: type `H`.** That's an `F` that was meant for half-time, or a draw that goes to extra

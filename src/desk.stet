@@ -10,11 +10,14 @@ import ./wording { clock_label, headline, player_name, score_text, update_line }
 // Updates are for followers, and notes are only for the scorer.
 pub type Output = update(Text) | note(Text)
 
+// A plain U means something different after each of these.
+type LastLine = ordinary | refused | amendment
+
 pub type Desk {
   setup: Setup,
   feed: Feed,
   outputs: List<Output> = [],
-  was_last_line_refused: Bool = false,
+  last_line: LastLine = :ordinary,
   pub readonly has_refused_any: Bool = false,
 }
   // The sin bin that followers read about is the one that's timed.
@@ -82,7 +85,6 @@ pub fn Desk.enter(edit self, line: Str) {
     return @refuse(line, reason)
   }
 
-  @was_last_line_refused = false
   @publish_due()
 }
 
@@ -106,7 +108,7 @@ pub fn Desk.enter_timed(edit self, line: Str) {
 fn is_blank_or_comment(line: Str) -> Bool { line.is_blank() or line.trim().starts_with("#") }
 
 fn Desk.refuse(edit self, line: Str, reason: Str) {
-  @was_last_line_refused = true
+  @last_line = :refused
   @has_refused_any = true
   @note("REFUSED {printf.replace_control_chars(line.trim())}: {reason}")
 }
@@ -133,10 +135,13 @@ fn Desk.publish_due(edit self) {
 fn Desk.run(edit self, command: Command) {
   match command {
     :record(event) => @record(event)
+    :amend(number, event) => @amend(number, event)
     :undo(number) => @undo(number)
     :undo_latest => @undo_latest()
     :show_status => @show_status()
   }
+
+  @last_line = if command is :amend(_, _) { :amendment } else { :ordinary }
 }
 
 fn Desk.record(edit self, event: Event) {
@@ -157,24 +162,40 @@ fn Desk.record(edit self, event: Event) {
 const full_time_hint =
   "Ctrl-D ends the program and publishes what's waiting, and H reopens the match"
 
-// A scorer who sees a typo types U by reflex. That mustn't erase the good entry before it.
+// A scorer who sees a typo or a wrong amendment types U by reflex. That mustn't erase a good entry.
 fn Desk.undo_latest(edit self) {
   latest = @feed.sheet.entries.last() else return @note("There's nothing to undo")
-  if @was_last_line_refused {
-    return @note(
-      "That line was refused, so it needs no undo. Another U undoes {numbered(latest, @setup)}"
-    )
+  reason = match @last_line {
+    :ordinary => return @undo(latest.number)
+    :refused => "That line was refused, so it needs no undo"
+    :amendment => "An amendment can't be undone, only amended again"
   }
 
-  @undo(latest.number)
+  @note("{reason}. Another U undoes {numbered(latest, @setup)}")
 }
 
 fn Desk.undo(edit self, number: Int) {
   removed = @feed.sheet.entries.filter(entry => entry.falls_with(number))
   correction = @feed.undo(number)
-  for entry in removed {
-    outcome = if @feed.is_published(entry) { "Corrected" } else { "Erased" }
-    @note("{outcome} {numbered(entry, @setup)}")
+  for entry in removed { @note_undone(entry) }
+  if correction is some(update) { @publish(update) }
+}
+
+fn Desk.note_undone(edit self, entry: Entry) {
+  outcome = if @feed.is_published(entry) { "Corrected" } else { "Erased" }
+  @note("{outcome} {numbered(entry, @setup)}")
+}
+
+fn Desk.amend(edit self, number: Int, event: Event) {
+  affected = @feed.sheet.entries.filter(entry => entry.falls_with(number))
+  correction = @feed.amend(number, event)
+  for original in affected {
+    match @feed.sheet.entry(original.number) {
+      none => @note_undone(original)
+      some(entry) => if entry.number == number or entry != original {
+        @note("Amended {numbered(entry, @setup)}")
+      }
+    }
   }
 
   if correction is some(update) { @publish(update) }
@@ -203,6 +224,7 @@ fn explain_typo(typo: Typo, setup: Setup) -> Text {
     :unknown_team => "the teams are {home} and {away}"
     :unknown_code => "the codes are {setup.methods.keys().join(", ")}, Y and R"
     :card_without_shirt => "a card needs a shirt number"
+    :not_score_or_card => "expected a score or a card after the ="
     :unknown_shirt(player) => {
       "{setup.team(player.side).name} have no number {player.shirt}. {shirt_hint}"
     }

@@ -41,6 +41,47 @@ test "a numbered undo after a typo still undoes its entry" {
   expect last_notes(["K", "NT", "VP", "N7X", "U2"]) == ["Corrected 2. Try for Namatakula"]
 }
 
+test "an amendment's note has the new words, and so does the status" {
+  expect last_notes(["K", each("N7T", "N2T"), "2=N2T"])
+    == ["Amended 2. Try by Jone Vakalolo (Namatakula)"]
+  expect last_notes(["K", "N7T", "2=VP", "NT", "?"])[1..3]
+    == ["2. Penalty goal for Votua [1st half, 0:10]", "3. Try for Namatakula [1st half, 0:30]"]
+}
+
+test "the scorer is told if an amendment moves or undoes a conversion" {
+  expect last_notes(["K", "N7T", "N10M", "2=NT"]) == ["Amended 2. Try for Namatakula"]
+  expect last_notes(["K", "N7T", "N10M", "2=VT"])
+    == ["Amended 2. Try for Votua", "Amended 3. Missed conversion for Votua"]
+
+  (hold, outcome) = each((5s, "Corrected"), (15s, "Erased"))
+  expect last_notes(["K", "NT", "NC", "2=VP"], hold)
+    == ["Amended 2. Penalty goal for Votua", "{outcome} 3. Conversion for Namatakula"]
+}
+
+test "a plain U straight after an amendment undoes nothing" {
+  amended = ["K", "NT", each("2=VP", "2=NT"), "2=VP"]
+  expect last_notes(amended + ["U"]) == [
+    "An amendment can't be undone, only amended again. Another U undoes 2. Penalty goal for Votua",
+  ]
+  expect last_notes(amended + ["U", "U"]) == ["Corrected 2. Penalty goal for Votua"]
+  expect last_notes(amended + ["U2"]) == ["Corrected 2. Penalty goal for Votua"]
+}
+
+test "a refused amendment says why" {
+  expect last_notes(["K", "1=NT"])
+    == ["REFUSED 1=NT: entry 1 set the clock, and only a score or a card can be amended"]
+  expect last_notes(["K", "NT", "2=H"]) == ["REFUSED 2=H: expected a score or a card after the ="]
+  expect last_notes(["K", "NT", "2=NC"])
+    == ["REFUSED 2=NC: at that point in the match, Namatakula have no try waiting for a conversion"]
+  expect last_notes(["K", "NT", "V3P", "2=V3R"]) == [
+    "REFUSED 2=V3R: entry 3 would then be refused, since Nemani Tabua (Votua) has been sent off",
+  ]
+
+  served = List.filled(12, "")
+  expect last_notes(["K", "N7Y"] + served + ["N7Y", "2=NT"])
+    == ["REFUSED 2=NT: that would change whether entry 3 is a second yellow card"]
+}
+
 test "a refused undo says what to do" {
   expect last_notes(["K", "U2"])
     == ["REFUSED U2: no entry 2 is standing, and ? lists the ones that are"]

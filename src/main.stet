@@ -28,6 +28,7 @@ type Hold = Duration where it >= 0s, "can't be negative"
 //   H         after F, reopen the match
 //   S, G      stop the clock, go again
 //   U, U4     undo the latest entry, or entry 4
+//   4=N2T     amend entry 4, a score or a card, to be N2T
 //   ?         list the entries, the clock and the score
 data Options {
   files: Files,
@@ -142,7 +143,9 @@ fn read_entries(edit desk: Desk, options: Options) {
 }
 
 spec fn came_from_feed(update: Update) -> Bool {
-  Feed.next_update returned some(update) or Feed.undo returned some(update)
+  Feed.next_update returned some(update)
+    or Feed.undo returned some(update)
+    or Feed.amend returned some(update)
 }
 
 fn run(options: Options) -> u8 {

@@ -3,7 +3,7 @@ import ./clock { Whistle }
 import ./scoresheet { Card, Event, Player, Scoring }
 import ./setup { Setup, Side, parse_number }
 
-pub type Command = record(Event) | undo_latest | undo(Int) | show_status
+pub type Command = record(Event) | amend(Int, Event) | undo_latest | undo(Int) | show_status
 
 pub type Typo =
   | unreadable
@@ -11,6 +11,7 @@ pub type Typo =
   | unknown_code
   | unknown_shirt(Player)
   | card_without_shirt
+  | not_score_or_card
 
 const digits = ascii_set("0123456789")
 
@@ -37,6 +38,11 @@ pub fn parse(line: Str, setup: Setup) -> Command {
   if keys == "U" { return :undo_latest }
   if keys.strip_prefix("U") is some(number) {
     return :undo(parse_number(number.trim()) else fail Typo.unreadable)
+  }
+
+  if keys.cut('=') is (target, some(meant)) and parse_number(target.trim()) is some(number) {
+    event = parse_team_entry(meant.trim(), setup) catch :unreadable { fail Typo.not_score_or_card }
+    return :amend(number, event)
   }
 
   :record(parse_team_entry(keys, setup))

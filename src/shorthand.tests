@@ -17,6 +17,14 @@ test "cards, whistles and undo" {
   expect read_keys("?") == :show_status
 }
 
+test "an amendment is a number, an equals sign, and a score or a card" {
+  expect read_keys(each("4=N2T", " 4 = n2t ", "04\t=N 2 T")) == :amend(4, scored(:home, "T", 2))
+  expect read_keys("12=v3y") == :amend(12, :card(Player { side: :away, shirt: 3 }, :yellow))
+  expect read_keys(each("4=", "4=K", "4=U", "4=?", "4==NT", "4=5=NT")) fails :not_score_or_card
+  expect read_keys(each("=NT", "-4=NT", "4 4=NT", "99999999999=NT", "U4=NT")) fails :unreadable
+  expect read_keys("4=N77T") fails :unknown_shirt(_)
+}
+
 test "a team may have a whistle's letter" {
   var setup = sample_setup()
   setup.home.letter = 'K'
@@ -36,5 +44,5 @@ test "a typo is refused, not guessed at" {
 }
 
 test "no text makes the parser panic" (rest: Text) {
-  _ = read_keys(each("", "N", "N7", "U") + rest) catch _ { return }
+  _ = read_keys(each("", "N", "N7", "U", "4=") + rest) catch _ { return }
 }
