@@ -2,8 +2,8 @@
 // A follower, who knows only the updates, has to end up believing what the model says.
 import random
 import ./clock { Whistle }
-import ./feed { Feed, Update }
-import ./scoresheet { Event, Player, Scoring }
+import ./feed { Feed, SinBin, Update }
+import ./scoresheet { Change, Event, Player, Scoring }
 import ./setup { Kind, Method, Side }
 
 pub data Note { number: Int, second: Int, event: Event }
@@ -76,16 +76,46 @@ pub fn Model.undo(edit self, index: Int) -> Bool {
   if event is :whistle(_) and not later.is_empty() { return false }
   if event is :card(_, :yellow) and later.any(note => note.event == event) { return false }
 
-  if event is :score(touchdown)
-      and touchdown.method.kind is :convertible
-      and later.first_where(note => note.event is :score(_)) is some(next)
-      and next.event is :score(kick)
-      and kick.method.kind is :conversion {
-    @notes.retain(note => note.number != next.number)
-  }
-
+  if @conversion_of(index) is some(kick) { @notes.retain(note => note.number != kick) }
   _ = @notes.remove(index)
   true
+}
+
+// The number of this note's conversion, if it's a try that has one.
+fn Model.conversion_of(self, index: Int) -> Int? {
+  :score(touchdown) = @notes[index].event else return none
+  next = try @notes[index + 1..].first_where(note => note.event is :score(_))
+  is_kick = next.event is :score(kick) and kick.method.kind is :conversion
+  if touchdown.method.kind is :convertible and is_kick { next.number } else { none }
+}
+
+// Types the whole match again, with one note changed. Returns false if the amendment is refused.
+pub fn Model.amend(edit self, index: Int, meant: Event) -> Bool {
+  if @notes[index].event is :whistle(_) or meant is :whistle(_) { return false }
+  var again = Model { sin_bin_seconds: @sin_bin_seconds }
+  for at, note in @notes {
+    var event = if at == index { meant } else { note.event }
+    if @conversion_of(index) == note.number and note.event is :score(kick) {
+      :score(touchdown) = meant else continue
+      if touchdown.method.kind is not :convertible { continue }
+      if touchdown.side != kick.side {
+        event = :score(Scoring { side: touchdown.side, shirt: none, method: kick.method })
+      }
+    }
+
+    again.now = note.second
+    if not again.allows(event) { return false }
+    again.notes.push(Note { ..note, event })
+    if at != index and again.is_second_yellow(note) != @is_second_yellow(note) { return false }
+  }
+
+  @notes = again.notes
+  true
+}
+
+pub fn Model.is_second_yellow(self, note: Note) -> Bool {
+  note.event is :card(_, :yellow)
+    and @notes.any(other => other.number < note.number and other.event == note.event)
 }
 
 // A player has returned unless he was sent off before the sin bin was served.
@@ -102,7 +132,7 @@ pub fn Model.returned_cards(self, second: Int) -> List<Int> {
   })
 }
 
-type Follower { events: Map<Int, Event> = Map(), returns: List<Int> = [] }
+type Follower { events: Map<Int, Event> = Map(), returns: List<SinBin> = [] }
 
 fn Follower.points(self, side: Side) -> Int {
   @events.values().sum(event => {
@@ -120,19 +150,39 @@ fn Follower.hear(edit self, update: Update) {
     :withdrawn(entries) => for entry in entries {
       expect @events.has(entry.number)
       @events.retain((number, _) => number != entry.number)
-      @returns.retain(card => card != entry.number)
+      @returns.retain(sin_bin => sin_bin.card != entry.number)
     }
-    :amended(_) => panic("the model makes no amendments")
-    :returned(sin_bin) | :returned_earlier(sin_bin, _) => @returns.push(sin_bin.card)
+    :amended(changes) => for change in changes { @hear_change(change) }
+    :returned(sin_bin) | :returned_earlier(sin_bin, _) => @returns.push(sin_bin)
     :return_withdrawn(sin_bin) => {
-      expect @returns.has(sin_bin.card)
-      @returns.retain(card => card != sin_bin.card)
+      expect @returns.has(sin_bin)
+      @returns.retain(other => other != sin_bin)
     }
   }
 
   expect (update.score.home, update.score.away) == (@points(:home), @points(:away))
   last_whistle = @events.values().last_where(event => event is :whistle(_))
   expect (update.clock.phase is :full_time) == (last_whistle is some(:whistle(:full_time)))
+}
+
+// A correction doesn't say which returns it covers, so the follower has to work that out.
+fn Follower.hear_change(edit self, change: Change) {
+  number = change.original.number
+  expect @events.get(number) == change.original.event
+  @returns.retain(sin_bin => sin_bin.card != number)
+  entry = change.amended else return @events.retain((other, _) => other != number)
+  expect entry.event != change.original.event
+  @events[number] = entry.event
+  if entry.event is :card(player, :red) {
+    @returns.retain(sin_bin => sin_bin.player != player or sin_bin.ends <= entry.clock.played)
+  }
+}
+
+// Half of them are cards for a few players, since those have the most ways to clash with the rest.
+pub fn Model.random_amendment(self, edit rng: random.Rng) -> Event {
+  if rng.below(2) == 0 { return @random_event(edit rng) }
+  player = Player { side: :home, shirt: u32(rng.below(2)) }
+  :card(player, if rng.below(3) == 0 { :red } else { :yellow })
 }
 
 // Matches often end, and are soon reopened, so that most of the time is still play.
@@ -167,8 +217,16 @@ pub type HoldSeconds = Int where 0 <= it <= 6
 test "a follower believes just what the model says" (seed: u32, hold: HoldSeconds) {
   var rng = random.new(seed), model = Model { sin_bin_seconds: 12 }, follower = Follower {}
   var feed = Feed.new(1s * model.sin_bin_seconds, 1s * hold)
-  for _ in 0..60 {
-    if rng.below(4) == 0 and not model.notes.is_empty() {
+  for _ in 0..75 {
+    if rng.below(5) == 0 and not model.notes.is_empty() {
+      index = rng.below(model.notes.size)
+      (number, meant) = (model.notes[index].number, model.random_amendment(edit rng))
+      if not model.amend(index, meant) {
+        if meant is not :whistle(_) { expect feed.amend(number, meant) fails _ }
+      } else if feed.amend(number, meant) is some(update) {
+        follower.hear(update)
+      }
+    } else if rng.below(4) == 0 and not model.notes.is_empty() {
       index = if rng.below(2) == 0 { model.notes.size - 1 } else { rng.below(model.notes.size) }
       number = model.notes[index].number
       if not model.undo(index) {
@@ -193,6 +251,7 @@ test "a follower believes just what the model says" (seed: u32, hold: HoldSecond
 
     seen = model.notes.filter(note => note.second + hold <= model.now)
     expect follower.events.keys() == seen.map(note => note.number)
-    expect follower.returns.sorted() == model.returned_cards(model.now - hold)
+    expect follower.returns.map(sin_bin => sin_bin.card).sorted()
+      == model.returned_cards(model.now - hold)
   }
 }

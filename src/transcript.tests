@@ -75,11 +75,6 @@ fn clock_text(model: Model) -> Text {
   }
 }
 
-fn is_second_yellow(model: Model, note: Note) -> Bool {
-  note.event is :card(_, :yellow)
-    and model.notes.any(other => other.number < note.number and other.event == note.event)
-}
-
 fn follows_full_time(model: Model, note: Note) -> Bool {
   earlier = Model { ..model, notes: model.notes.filter(other => other.number < note.number) }
   latest_whistle(earlier) is some(:whistle(:full_time))
@@ -96,7 +91,7 @@ fn title(model: Model, note: Note) -> Text {
     :whistle(:reopen) => panic("the model notes an H as it was typed")
     :card(player, :red) => "Red card for {who(player.side, player.shirt)}"
     :card(player, _) => {
-      color = if is_second_yellow(model, note) { "Second yellow" } else { "Yellow" }
+      color = if model.is_second_yellow(note) { "Second yellow" } else { "Yellow" }
       "{color} card for {who(player.side, player.shirt)}"
     }
     :score(scoring) => match scoring.shirt {
@@ -113,7 +108,7 @@ fn story(model: Model, note: Note) -> Text {
   if whistle is some(:whistle(:full_time)) { return "Late entry: {text}" }
   late = if whistle is some(:whistle(:end_half)) { "Late entry: " } else { "" }
   if note.event is :score(_) { return "{late}{text}" }
-  if note.event is :card(_, :red) or is_second_yellow(model, note) {
+  if note.event is :card(_, :red) or model.is_second_yellow(note) {
     return "{late}{text}. Off for the rest of the match"
   }
 
@@ -131,7 +126,7 @@ type Transcript {
   model: Model,
   hold: Int,
   last_number: Int = 0,
-  was_refused: Bool = false,
+  ignores_undo: Bool = false,
   told: List<Note> = [],
   back: List<Note> = [],
   margin: Int = 0,
@@ -205,7 +200,36 @@ fn Transcript.undo(edit self, number: Int) -> Bool {
 
   @told.retain(note => not wrong.has(note))
   @back.retain(card => not wrong.has(card))
-  quotes = wrong.map(note => "\"{title(before, note)}\" ({clock_text(as_of(before, note))})")
+  @correct("please disregard {wrong.map(note => cited(before, note)).join(" and ")}")
+  true
+}
+
+// Returns false if the amendment is refused.
+fn Transcript.amend(edit self, number: Int, meant: Event) -> Bool {
+  before = @model
+  index = before.notes.find_where(note => note.number == number) else return false
+  if not @model.amend(index, meant) { return false }
+  model = @model
+  wrong = @told.filter(note => not model.notes.has(note))
+  if wrong.is_empty() { return true }
+
+  @told = model.notes.filter(note => @told.any(known => known.number == note.number))
+  served = model.returned_cards(model.now - @hold)
+  @back.retain(card => not wrong.has(card) and served.has(card.number))
+  parts = wrong.map(note => match model.notes.first_where(other => other.number == note.number) {
+    some(right) => "{cited(before, note)} should read \"{title(model, right)}\""
+    none => "please disregard {cited(before, note)}"
+  })
+
+  @correct(parts.join(", and "))
+  true
+}
+
+fn cited(model: Model, note: Note) -> Text {
+  "\"{title(model, note)}\" ({clock_text(as_of(model, note))})"
+}
+
+fn Transcript.correct(edit self, words: Str) {
   when = at_second(@model, @model.now - @hold)
   stopped = if latest_whistle(when) is some(:whistle(:stop)) {
     ". The clock is stopped"
@@ -213,22 +237,32 @@ fn Transcript.undo(edit self, number: Int) -> Bool {
     ""
   }
 
-  @write(when, "CORRECTION: please disregard {quotes.join(" and ")}{stopped}")
-  true
+  @write(when, "CORRECTION: {words}{stopped}")
 }
 
 // Makes up the scorer's next line. Returns its keys, and whether it's accepted.
 fn Transcript.type_line(edit self, edit rng: random.Rng) -> (Text, Bool) {
-  match rng.below(20) {
+  match rng.below(27) {
     0 => ("B9T", false)
     1 => ("?", true)
     2..=4 => {
-      if @model.notes.last() is some(latest) and not @was_refused { _ = @undo(latest.number) }
+      if @model.notes.last() is some(latest) and not @ignores_undo { _ = @undo(latest.number) }
       ("U", true)
     }
     5..=7 => {
       number = @last_number + 1 - rng.below(min(@last_number + 2, 7))
       ("U{number}", @undo(number))
+    }
+    8..=14 => {
+      standing = @model.notes.filter(note => note.event is not :whistle(_))
+      number = if standing.is_empty() or rng.below(4) == 0 {
+        @last_number + 1 - rng.below(min(@last_number + 2, 4))
+      } else {
+        standing[rng.below(standing.size)].number
+      }
+
+      meant = @model.random_amendment(edit rng)
+      ("{number}={keys_for(meant)}", @amend(number, meant))
     }
     else => {
       is_idle = latest_whistle(@model) is none | some(:whistle(:end_half))
@@ -253,12 +287,12 @@ data Script { steps: List<Step>, published_at_end: Text }
 fn random_script(seed: u32, hold: Int, sin_bin_seconds: Int) -> Script {
   var rng = random.new(seed), steps = List<Step>()
   var transcript = Transcript { model: Model { sin_bin_seconds }, hold }
-  for _ in 0..60 {
+  for _ in 0..81 {
     transcript.model.now += rng.below(5)
     now = transcript.model.now
     transcript.catch_up(now - hold)
     (keys, is_accepted) = transcript.type_line(edit rng)
-    transcript.was_refused = not is_accepted
+    transcript.ignores_undo = not is_accepted or keys.contains("=")
     transcript.catch_up(now - hold)
     steps.push(Step { second: now, keys, is_refused: not is_accepted, published: transcript.text })
   }
