@@ -38,3 +38,16 @@ test "$(grep 'is back' updates)" = \
   "[Extra period 118, 0:01] Jone (Ba) is back from the sin bin. Ba 0, Nadi 595."
 test "$(tail -n 1 updates)" = \
   "[Extra period 2499, 0:00] Extra period 2499 kicks off. Ba 0, Nadi 12500."
+
+# In each minute, Ba score a converted try, and the match's first try changes sides and back. Each of
+# those amendments has to be checked against every entry since.
+awk 'BEGIN {
+  print "0:00 K"
+  for (m = 0; m < 2500; m++) print m ":01 A1T\n" m ":10 A1C\n" m ":20 2=A1T\n" m ":30 2=B1T"
+  print m ":00 F"
+}' > keys
+
+"$PROGRAM" match --replay < keys > updates 2> notes
+test "$(grep -c 'should read .*, and .* should read' updates)" = 4999
+test "$(wc -l < updates)" -eq $((2500 * 4 + 1))
+test "$(tail -n 1 updates)" = "[Full time] The match is over. Ba win. Ba 17493, Nadi 7."
