@@ -289,11 +289,11 @@ pub fn Feed.undo(edit self, number: Int) -> Update? {
 pub fn Feed.amend(edit self, number: Int, event: Event) -> Update? {
   score_before = @score()
   changes = @sheet.amend(number, event)
-  seen = changes.filter(change => @is_published(change.original))
   amended = @sheet.entry(number) else panic("an amended entry still stands")
 
   // The correction covers any return that's no longer true.
   @announced_returns.retain(sin_bin => not sin_bin.is_ruled_out_by(amended))
+  seen = changes.filter(change => @is_published(change.original))
   if seen.is_empty() { return none }
   Update { clock: @clock_for_followers(), news: :amended(seen), score_before, score: @score() }
 }

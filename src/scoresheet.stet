@@ -1,6 +1,6 @@
 // The entries that still stand, and the rules of rugby that say what may be added to them.
 // A time such as `now` is real time since the program started.
-part proofs/playing_time
+part proofs/amending, proofs/playing_time
 
 import ./clock { MatchClock, Phase, Whistle }
 import ./setup { Method, Side }
@@ -66,6 +66,11 @@ pub type Scoresheet {
     }
   }
 
+  // No other score, and no kick-off, comes between a try and its conversion.
+  claim every kick in @entries {
+    if kick.converts is some(number) { is_chance_open(@entries, number, kick.number) }
+  }
+
   // No try is converted twice.
   claim every a in @entries {
     every b in @entries {
@@ -127,6 +132,23 @@ pub type Scoresheet {
       }
     }
   }
+
+// Whether there's no score or kick-off between the entries with these numbers.
+spec fn is_chance_open(entries: [Entry], from: Int, to: Int) -> Bool {
+  every entry in entries {
+    if from < entry.number < to { entry.event is not :score(_) | :whistle(:kick_off) }
+  }
+}
+
+// Whether this entry, if it's a conversion, has a try by its team to convert.
+spec fn has_its_try(entry: Entry, entries: [Entry]) -> Bool {
+  :score(kick) = entry.event else return true
+  kick.method.kind is not :conversion or any touchdown in entries {
+    touchdown.number < entry.number
+      and touchdown.event.is_try_for(kick.side)
+      and is_chance_open(entries, touchdown.number, entry.number)
+  }
+}
 
 spec fn is_kick_off_by(entry: Entry, number: Int) -> Bool {
   entry.event is :whistle(:kick_off) and entry.number <= number
@@ -443,9 +465,27 @@ pub fn Scoresheet.undo(edit self, number: Int) -> List<Entry> {
 
 pub fn Entry.falls_with(self, number: Int) -> Bool { @number == number or @converts == number }
 
+pub spec fn has_same_place(a: Entry, b: Entry) -> Bool {
+  a.number == b.number and a.typed_at == b.typed_at and a.clock == b.clock
+}
+
 // Puts a score or a card in place of another. Returns what changed, which may be nothing.
 pub fn Scoresheet.amend(edit self, number: Int, event: Event) -> List<Change> {
   require event is not :whistle(_)
+  claim if fails { identical(self, old self) }
+  claim @last_number == old @last_number
+
+  // No entry is added, or gets another number or clock. None but this one and its conversion is
+  // lost or says anything else.
+  claim every entry in @entries {
+    any original in old @entries { has_same_place(original, entry) }
+  }
+
+  claim every original in old @entries {
+    original.number == number or original.converts == number or any entry in @entries {
+      has_same_place(original, entry) and entry.event == original.event
+    }
+  }
 
   index =
     @entries.find_where(entry => entry.number == number) else fail Refusal.no_such_entry(number)
@@ -458,12 +498,48 @@ pub fn Scoresheet.amend(edit self, number: Int, event: Event) -> List<Change> {
   changes = @entries
     .filter(entry => entry.falls_with(number) and entry.after_amendment(replacement) != entry)
     .map(entry => Change { original: entry, amended: entry.after_amendment(replacement) })
+  prove takes_place(@entries, replacement)
+  proof amendment_keeps_order(@entries, replacement)
+  proof amendment_keeps_whistles(@entries, replacement)
+  prove every entry in proposed {
+    any original in @entries { has_same_place(original, entry) }
+  }
+
+  prove every entry in proposed {
+    playing_time(proposed, entry.typed_at) == playing_time(@entries, entry.typed_at)
+      and is_in_play(proposed, entry.number) == is_in_play(@entries, entry.number)
+      and entry.clock.half == proposed.count(other => is_kick_off_by(other, entry.number))
+  } by {
+    amendment_keeps_playing_time(@entries, replacement, entry.typed_at)
+    amendment_keeps_phase(@entries, replacement, entry.number)
+  }
+
+  prove every kick in proposed {
+    if kick.converts is some(converted) { is_chance_open(proposed, converted, kick.number) }
+  }
+
   @entries = proposed
   changes
 }
 
 // The entry that this event would have made, had it been typed in place of the one at the index.
 fn Scoresheet.retyped(self, index: Int, event: Event) -> Entry {
+  proved require 0 <= index < @entries.size and event is not :whistle(_)
+  claim if succeeds {
+    has_same_place(@entries[index], result) and result.event is not :whistle(_)
+  }
+
+  claim if succeeds {
+    (result.converts is not none)
+      == (result.event is :score(kick) and kick.method.kind is :conversion)
+  }
+
+  claim if succeeds and result.converts is some(number) and result.event is :score(kick) {
+    number < result.number
+      and is_chance_open(@entries, number, result.number)
+      and any entry in @entries { entry.number == number and entry.event.is_try_for(kick.side) }
+  }
+
   earlier = @entries[..index]
   Entry {
     ..@entries[index],
@@ -491,9 +567,20 @@ fn Entry.after_amendment(self, replacement: Entry) -> Entry? {
 
 // Fails at the first entry after this number that couldn't have been typed just as it stands.
 fn Scoresheet.check_entries_after(self, number: Int, entries: [Entry]) {
+  proved require is_in_order(entries)
+  claim if succeeds {
+    every entry in entries {
+      if entry.number > number { has_its_try(entry, entries) }
+    }
+  }
+
   // The cards are kept apart, so that each entry doesn't search the whole match for them.
   var cards = List<Entry>()
   for index, entry in entries {
+    invariant every done in entries[..index] {
+      if done.number > number { has_its_try(done, entries) }
+    }
+
     if entry.number > number {
       recorded = {
         _ = try_converted_by(entry.event, entries[..index])
