@@ -84,6 +84,9 @@ pub type Scoresheet {
     }
   }
 
+  // No undo or amendment leaves an entry that the cards before it would have ruled out.
+  claim every entry in @entries { obeys_cards(entry, @entries, @sin_bin) }
+
   // An entry's clock has the time that was really played, whatever has been undone since.
   claim every entry in @entries { entry.typed_at >= 0s }
   claim every entry in @entries {
@@ -148,6 +151,37 @@ spec fn has_its_try(entry: Entry, entries: [Entry]) -> Bool {
       and touchdown.event.is_try_for(kick.side)
       and is_chance_open(entries, touchdown.number, entry.number)
   }
+}
+
+spec fn Event.names(self, player: Player) -> Bool {
+  match self {
+    :whistle(_) => false
+    :score(scoring) => scoring.side == player.side and scoring.shirt == player.shirt
+    :card(carded, _) => carded == player
+  }
+}
+
+// Nothing follows a sending-off, only a red card comes during a sin bin, and a yellow card is a
+// second one just when the player has an earlier one.
+spec fn obeys_cards(entry: Entry, entries: [Entry], sin_bin: Duration) -> Bool {
+  (every card in entries {
+    if card.number < entry.number
+        and card.event is :card(player, shown)
+        and entry.event.names(player) {
+      shown is :yellow
+        and entry.event is not :card(_, :yellow)
+        and (entry.event is :card(_, :red) or entry.clock.played >= card.clock.played + sin_bin)
+    }
+  })
+    and if entry.event is :card(player, :second_yellow) {
+      any card in entries {
+        card.number < entry.number and card.event == :card(player, :yellow)
+      }
+    }
+}
+
+spec fn could_be_typed(entry: Entry, entries: [Entry], sin_bin: Duration) -> Bool {
+  has_its_try(entry, entries) and obeys_cards(entry, entries, sin_bin)
 }
 
 spec fn is_kick_off_by(entry: Entry, number: Int) -> Bool {
@@ -376,6 +410,12 @@ fn check_not_sent_off(player: Player, earlier: [Entry]) {
 }
 
 fn Scoresheet.check_on_field(self, player: Player, clock: MatchClock, earlier: [Entry]) {
+  claim succeeds == every entry in earlier {
+    if entry.event is :card(carded, card) and carded == player {
+      card is :yellow and clock.played >= entry.clock.played + @sin_bin
+    }
+  }
+
   check_not_sent_off(player, earlier)
   for entry in earlier {
     if entry.event == :card(player, :yellow) and clock.played < @return_time(entry) {
@@ -469,6 +509,21 @@ pub spec fn has_same_place(a: Entry, b: Entry) -> Bool {
   a.number == b.number and a.typed_at == b.typed_at and a.clock == b.clock
 }
 
+pub spec fn says_the_same(original: Entry, entries: [Entry]) -> Bool {
+  any entry in entries {
+    has_same_place(original, entry) and entry.event == original.event
+  }
+}
+
+// Whether this is a real change, and these entries are as it says.
+pub spec fn Change.is_true_of(self, entries: [Entry]) -> Bool {
+  match @amended {
+    some(entry) =>
+      entries.has(entry) and has_same_place(@original, entry) and entry.event != @original.event
+    none => every entry in entries { entry.number != @original.number }
+  }
+}
+
 // Puts a score or a card in place of another. Returns what changed, which may be nothing.
 pub fn Scoresheet.amend(edit self, number: Int, event: Event) -> List<Change> {
   require event is not :whistle(_)
@@ -482,8 +537,48 @@ pub fn Scoresheet.amend(edit self, number: Int, event: Event) -> List<Change> {
   }
 
   claim every original in old @entries {
-    original.number == number or original.converts == number or any entry in @entries {
-      has_same_place(original, entry) and entry.event == original.event
+    original.number == number or original.converts == number or says_the_same(original, @entries)
+  }
+
+  // The entry becomes what was typed, except that the sheet decides which yellow card it is.
+  claim if succeeds {
+    any entry in @entries {
+      entry.number == number
+        and if event is :card(player, :yellow | :second_yellow) {
+          entry.event is :card(carded, :yellow | :second_yellow) and carded == player
+        } else {
+          entry.event == event
+        }
+    }
+  }
+
+  // A conversion stays with its team's try, follows it to the other team unnamed, or goes with it.
+  claim every original in old @entries {
+    if succeeds and original.converts == number and original.event is :score(kick) {
+      if event is :score(touchdown) and touchdown.method.kind is :convertible {
+        any entry in @entries {
+          entry.number == original.number
+            and entry.event is :score(moved)
+            and moved.side == touchdown.side
+            and moved.method == kick.method
+            and moved.shirt == if touchdown.side == kick.side { kick.shirt } else { none }
+        }
+      } else {
+        every entry in @entries { entry.number != original.number }
+      }
+    }
+  }
+
+  // The result has just the entries that are lost or say something else.
+  claim if succeeds {
+    every original in old @entries {
+      says_the_same(original, @entries) or any change in result { change.original == original }
+    }
+  }
+
+  claim if succeeds {
+    every change in result {
+      (old @entries).has(change.original) and change.is_true_of(@entries)
     }
   }
 
@@ -540,6 +635,8 @@ fn Scoresheet.retyped(self, index: Int, event: Event) -> Entry {
       and any entry in @entries { entry.number == number and entry.event.is_try_for(kick.side) }
   }
 
+  claim if succeeds { obeys_cards(result, @entries, @sin_bin) }
+
   earlier = @entries[..index]
   Entry {
     ..@entries[index],
@@ -568,18 +665,18 @@ fn Entry.after_amendment(self, replacement: Entry) -> Entry? {
 // Fails at the first entry after this number that couldn't have been typed just as it stands.
 fn Scoresheet.check_entries_after(self, number: Int, entries: [Entry]) {
   proved require is_in_order(entries)
-  claim if succeeds {
-    every entry in entries {
-      if entry.number > number { has_its_try(entry, entries) }
-    }
+  claim succeeds == every entry in entries {
+    if entry.number > number { could_be_typed(entry, entries, @sin_bin) }
   }
 
   // The cards are kept apart, so that each entry doesn't search the whole match for them.
   var cards = List<Entry>()
   for index, entry in entries {
     invariant every done in entries[..index] {
-      if done.number > number { has_its_try(done, entries) }
+      if done.number > number { could_be_typed(done, entries, @sin_bin) }
     }
+
+    invariant cards == entries[..index].filter(done => done.event is :card(_, _))
 
     if entry.number > number {
       recorded = {
