@@ -58,13 +58,19 @@ pub fn Desk.enter(edit self, line: Str) {
   claim @feed.now == old @feed.now and @feed.hold == old @feed.hold
   claim if (old @feed).is_up_to_date() { @feed.is_up_to_date() }
 
-  // An entry or a numbered undo is always tried as it was typed, whatever came before it.
+  // An entry, an amendment or a numbered undo is always tried as it was typed, whatever came
+  // before.
   claim is_blank_or_comment(line) or shorthand.parse(line: line) called
   claim after shorthand.parse returned :record(typed) { Feed.record(event: typed) called }
   claim after shorthand.parse returned :undo(asked) { Feed.undo(number: asked) called }
+  claim after shorthand.parse returned :amend(asked, meant) {
+    Feed.amend(number: asked, event: meant) called
+  }
+
   claim Feed.record.calls.size <= 1
 
-  // A line undoes at most what it asks for, and every correction that results is published.
+  // A line undoes or amends at most what it asks for, and every correction that results is
+  // published.
   claim Feed.undo.calls.size <= 1
   claim before Feed.undo(feed, number) {
     any shorthand.parse returned command {
@@ -73,7 +79,13 @@ pub fn Desk.enter(edit self, line: Str) {
     }
   }
 
+  claim Feed.amend.calls.size <= 1
+  claim before Feed.amend(_, number, event) {
+    any shorthand.parse returned command { command == :amend(number, event) }
+  }
+
   claim after Feed.undo returned some(correction) { Desk.publish(update: correction) called }
+  claim after Feed.amend returned some(correction) { Desk.publish(update: correction) called }
 
   if is_blank_or_comment(line) { return }
   @run(shorthand.parse(line, @setup)) catch failure {

@@ -3,6 +3,7 @@
 import ./clock { MatchClock }
 import ./scoresheet {
   Change, Entry, Event, Player, Score, Scoresheet, is_over, playing_time, playing_time_grows,
+  says_the_same,
 }
 import ./setup { Side }
 
@@ -37,7 +38,7 @@ pub type Feed {
     if entry.number <= @published { entry.typed_at <= @now - @hold }
   }
 
-  // Followers never believe in a return from a card that has been undone.
+  // Followers never believe in a return from a card that has been undone or amended.
   claim every sin_bin in @announced_returns {
     any entry in @sheet.entries {
       entry.number <= @published and is_sin_bin_of(sin_bin, entry, @sheet.sin_bin)
@@ -61,6 +62,12 @@ spec fn return_in(update: Update) -> (SinBin, MatchClock)? {
 
 spec fn is_sending_off(entry: Entry, player: Player) -> Bool {
   entry.event == :card(player, :red) or entry.event == :card(player, :second_yellow)
+}
+
+spec fn is_cut_short(sin_bin: SinBin, entries: [Entry]) -> Bool {
+  any entry in entries {
+    is_sending_off(entry, sin_bin.player) and entry.clock.played < sin_bin.ends
+  }
 }
 
 // Whether this much had really been played by the moment whose wait is just over.
@@ -287,6 +294,54 @@ pub fn Feed.undo(edit self, number: Int) -> Update? {
 
 // Returns the correction, if followers had been told of anything that changes.
 pub fn Feed.amend(edit self, number: Int, event: Event) -> Update? {
+  claim @published == old @published
+  claim if fails { identical(self, old self) }
+  claim Scoresheet.amend(number: number, event: event) called and Scoresheet.amend.calls.size == 1
+  claim succeeds == (Scoresheet.amend returned _)
+
+  claim if succeeds and result is some(update) {
+    (old self).adds_up_to(update.score_before) and @adds_up_to(update.score)
+  }
+
+  claim if succeeds and result is some(update) { @is_current(update.clock) }
+
+  // A published entry never changes or disappears without a correction that names it.
+  claim if succeeds {
+    every entry in old @sheet.entries {
+      if entry.number <= @published and not says_the_same(entry, @sheet.entries) {
+        result is some(update)
+          and update.news is :amended(changes)
+          and any change in changes { change.original == entry }
+      }
+    }
+  }
+
+  // A correction names something, and only what followers saw, with what it has become.
+  claim if succeeds and result is some(update) {
+    update.news is :amended(changes) and not changes.is_empty() and every change in changes {
+      change.original.number <= @published
+        and (old @sheet.entries).has(change.original)
+        and change.is_true_of(@sheet.entries)
+    }
+  }
+
+  // A return that's still true isn't forgotten, and so isn't announced again.
+  claim every sin_bin in old @announced_returns {
+    if (any entry in @sheet.entries { is_sin_bin_of(sin_bin, entry, @sheet.sin_bin) })
+        and not is_cut_short(sin_bin, @sheet.entries) {
+      @announced_returns.has(sin_bin)
+    }
+  }
+
+  // A return is forgotten if the entry now sends the player off before it.
+  claim every sin_bin in @announced_returns {
+    every entry in @sheet.entries {
+      if succeeds and entry.number == number and is_sending_off(entry, sin_bin.player) {
+        entry.clock.played >= sin_bin.ends
+      }
+    }
+  }
+
   score_before = @score()
   changes = @sheet.amend(number, event)
   amended = @sheet.entry(number) else panic("an amended entry still stands")

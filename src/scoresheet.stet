@@ -524,6 +524,15 @@ pub spec fn Change.is_true_of(self, entries: [Entry]) -> Bool {
   }
 }
 
+// Whether this is the same kind of score by the same team, and names nobody who has had a card.
+spec fn is_for_teammate(event: Event, original: Entry, entries: [Entry]) -> Bool {
+  event is :score(meant)
+    and original.event is :score(typed)
+    and meant.side == typed.side
+    and meant.method.kind == typed.method.kind
+    and not any entry in entries { entry.event is :card(player, _) and event.names(player) }
+}
+
 // Puts a score or a card in place of another. Returns what changed, which may be nothing.
 pub fn Scoresheet.amend(edit self, number: Int, event: Event) -> List<Change> {
   require event is not :whistle(_)
@@ -569,6 +578,11 @@ pub fn Scoresheet.amend(edit self, number: Int, event: Event) -> List<Change> {
     }
   }
 
+  // However old a score is, it can always be given to a teammate who has had no card.
+  claim every original in old @entries {
+    if original.number == number and is_for_teammate(event, original, old @entries) { succeeds }
+  }
+
   // The result has just the entries that are lost or say something else.
   claim if succeeds {
     every original in old @entries {
@@ -588,30 +602,17 @@ pub fn Scoresheet.amend(edit self, number: Int, event: Event) -> List<Change> {
 
   replacement = @retyped(index, event) catch reason { fail Refusal.refused_then(reason) }
   proposed = @entries.filter_map(entry => entry.after_amendment(replacement))
+  proof amendment_keeps_order(@entries, replacement)
+  proof teammate_rules_out_nothing(self, @entries[index], replacement)
   @check_entries_after(number, proposed)
 
   changes = @entries
     .filter(entry => entry.falls_with(number) and entry.after_amendment(replacement) != entry)
     .map(entry => Change { original: entry, amended: entry.after_amendment(replacement) })
-  prove takes_place(@entries, replacement)
-  proof amendment_keeps_order(@entries, replacement)
+  proof amendment_keeps_clocks(self, replacement)
   proof amendment_keeps_whistles(@entries, replacement)
-  prove every entry in proposed {
-    any original in @entries { has_same_place(original, entry) }
-  }
-
-  prove every entry in proposed {
-    playing_time(proposed, entry.typed_at) == playing_time(@entries, entry.typed_at)
-      and is_in_play(proposed, entry.number) == is_in_play(@entries, entry.number)
-      and entry.clock.half == proposed.count(other => is_kick_off_by(other, entry.number))
-  } by {
-    amendment_keeps_playing_time(@entries, replacement, entry.typed_at)
-    amendment_keeps_phase(@entries, replacement, entry.number)
-  }
-
-  prove every kick in proposed {
-    if kick.converts is some(converted) { is_chance_open(proposed, converted, kick.number) }
-  }
+  proof amendment_keeps_conversions(self, replacement)
+  proof amendment_keeps_earlier_cards(self, replacement)
 
   @entries = proposed
   changes
@@ -625,17 +626,10 @@ fn Scoresheet.retyped(self, index: Int, event: Event) -> Entry {
   }
 
   claim if succeeds {
-    (result.converts is not none)
-      == (result.event is :score(kick) and kick.method.kind is :conversion)
+    is_linked(result, @entries) and obeys_cards(result, @entries, @sin_bin)
   }
 
-  claim if succeeds and result.converts is some(number) and result.event is :score(kick) {
-    number < result.number
-      and is_chance_open(@entries, number, result.number)
-      and any entry in @entries { entry.number == number and entry.event.is_try_for(kick.side) }
-  }
-
-  claim if succeeds { obeys_cards(result, @entries, @sin_bin) }
+  claim if is_for_teammate(event, @entries[index], @entries) { succeeds }
 
   earlier = @entries[..index]
   Entry {

@@ -70,3 +70,142 @@ proof fn amendment_keeps_whistles(entries: [Entry], replacement: Entry) {
     if entry.event is :whistle(_) { amended.has(entry) }
   }
 }
+
+proof fn amendment_keeps_clocks(sheet: Scoresheet, replacement: Entry) {
+  require takes_place(sheet.entries, replacement)
+
+  spec amended = with_amendment(sheet.entries, replacement)
+  claim every entry in amended {
+    any original in sheet.entries { has_same_place(original, entry) }
+  }
+
+  claim every entry in amended {
+    entry.clock.played.micros() == playing_time(amended, entry.typed_at)
+      and (entry.clock.phase is :running) == is_in_play(amended, entry.number)
+      and entry.clock.half == amended.count(other => is_kick_off_by(other, entry.number))
+  } by {
+    amendment_keeps_playing_time(sheet.entries, replacement, entry.typed_at)
+    amendment_keeps_phase(sheet.entries, replacement, entry.number)
+  }
+}
+
+// Whether an entry's `converts` is what it should be.
+spec fn is_linked(entry: Entry, entries: [Entry]) -> Bool {
+  if entry.event is :score(kick) and kick.method.kind is :conversion {
+    entry.converts is some(number)
+      and number < entry.number
+      and is_chance_open(entries, number, entry.number)
+      and any other in entries { other.number == number and other.event.is_try_for(kick.side) }
+  } else {
+    entry.converts is none
+  }
+}
+
+proof fn amendment_keeps_conversions(sheet: Scoresheet, replacement: Entry) {
+  spec amended = with_amendment(sheet.entries, replacement)
+
+  require takes_place(sheet.entries, replacement) and amended.has(replacement)
+  require is_linked(replacement, sheet.entries)
+  require every entry in amended {
+    if entry.number > replacement.number { has_its_try(entry, amended) }
+  }
+
+  claim every entry in amended { is_linked(entry, amended) }
+
+  prove every entry in sheet.entries { is_linked(entry, sheet.entries) }
+  prove is_linked(replacement, amended)
+  prove every original in sheet.entries {
+    if original.number != replacement.number
+        and original.after_amendment(replacement) is some(entry) {
+      is_linked(entry, amended)
+    }
+  } by {
+    amendment_keeps_link(sheet.entries, replacement, original)
+  }
+}
+
+proof fn amendment_keeps_link(entries: [Entry], replacement: Entry, original: Entry) {
+  spec amended = with_amendment(entries, replacement)
+
+  require amended.has(replacement) and replacement.event is not :whistle(_)
+  require original.number != replacement.number and is_linked(original, entries)
+  require every entry in entries {
+    if entry.converts is not none {
+      entry.event is :score(kick) and kick.method.kind is :conversion
+    }
+  }
+
+  claim if original.after_amendment(replacement) is some(entry)
+      and (entry.number < replacement.number or has_its_try(entry, amended)) {
+    is_linked(entry, amended)
+  }
+}
+
+proof fn amendment_keeps_earlier_cards(sheet: Scoresheet, replacement: Entry) {
+  require obeys_cards(replacement, sheet.entries, sheet.sin_bin)
+
+  spec amended = with_amendment(sheet.entries, replacement)
+  claim every entry in amended {
+    if entry.number <= replacement.number { obeys_cards(entry, amended, sheet.sin_bin) }
+  }
+
+  prove every entry in amended {
+    if entry.number < replacement.number { sheet.entries.has(entry) }
+  }
+
+  prove every entry in sheet.entries {
+    if entry.number < replacement.number { amended.has(entry) }
+  }
+}
+
+proof fn teammate_rules_out_nothing(sheet: Scoresheet, original: Entry, replacement: Entry) {
+  require sheet.entries.has(original) and has_same_place(original, replacement)
+
+  spec amended = with_amendment(sheet.entries, replacement)
+  claim if is_for_teammate(replacement.event, original, sheet.entries) {
+    every entry in amended {
+      if entry.number > original.number { could_be_typed(entry, amended, sheet.sin_bin) }
+    }
+  }
+
+  if not is_for_teammate(replacement.event, original, sheet.entries) { return }
+  prove every entry in sheet.entries {
+    if entry.number == original.number { entry == original }
+  }
+
+  prove is_mirrored_in(sheet.entries, amended)
+  prove is_mirrored_in(amended, sheet.entries)
+  prove every entry in amended {
+    if entry.number > original.number { sheet.entries.has(entry) }
+  }
+
+  prove every entry in sheet.entries { could_be_typed(entry, amended, sheet.sin_bin) } by {
+    scorers_rule_out_nothing(entry, sheet.entries, amended, sheet.sin_bin)
+  }
+}
+
+// Whether each entry is among the others, apart from who scored and how many points.
+spec fn is_mirrored_in(entries: [Entry], others: [Entry]) -> Bool {
+  every entry in entries {
+    any other in others {
+      has_same_place(entry, other)
+        and if entry.event is :score(a) and other.event is :score(b) {
+          a.side == b.side and a.method.kind == b.method.kind
+        } else {
+          entry.event == other.event
+        }
+    }
+  }
+}
+
+proof fn scorers_rule_out_nothing(
+  entry: Entry,
+  entries: [Entry],
+  others: [Entry],
+  sin_bin: Duration,
+) {
+  require is_mirrored_in(entries, others) and is_mirrored_in(others, entries)
+  require could_be_typed(entry, entries, sin_bin)
+  claim has_its_try(entry, others)
+  claim obeys_cards(entry, others, sin_bin)
+}
