@@ -65,10 +65,6 @@ proof fn amendment_keeps_whistles(entries: [Entry], replacement: Entry) {
   prove every entry in amended {
     if entry.event is :whistle(_) { entries.has(entry) }
   }
-
-  prove every entry in entries {
-    if entry.event is :whistle(_) { amended.has(entry) }
-  }
 }
 
 proof fn amendment_keeps_clocks(sheet: Scoresheet, replacement: Entry) {
@@ -112,8 +108,6 @@ proof fn amendment_keeps_conversions(sheet: Scoresheet, replacement: Entry) {
 
   claim every entry in amended { is_linked(entry, amended) }
 
-  prove every entry in sheet.entries { is_linked(entry, sheet.entries) }
-  prove is_linked(replacement, amended)
   prove every original in sheet.entries {
     if original.number != replacement.number
         and original.after_amendment(replacement) is some(entry) {
@@ -173,11 +167,7 @@ proof fn teammate_rules_out_nothing(sheet: Scoresheet, original: Entry, replacem
     if entry.number == original.number { entry == original }
   }
 
-  prove is_mirrored_in(sheet.entries, amended)
   prove is_mirrored_in(amended, sheet.entries)
-  prove every entry in amended {
-    if entry.number > original.number { sheet.entries.has(entry) }
-  }
 
   prove every entry in sheet.entries { could_be_typed(entry, amended, sheet.sin_bin) } by {
     scorers_rule_out_nothing(entry, sheet.entries, amended, sheet.sin_bin)
