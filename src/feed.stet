@@ -87,7 +87,9 @@ pub spec fn Feed.is_up_to_date(self) -> Bool {
           and @has_reached(card.clock.played + @sheet.sin_bin) {
         (any sin_bin in @announced_returns { sin_bin.card == card.number })
           or any other in @sheet.entries {
-            other.number <= @published and is_sending_off(other, player)
+            other.number <= @published
+              and is_sending_off(other, player)
+              and other.clock.played < card.clock.played + @sheet.sin_bin
           }
       }
     }
