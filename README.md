@@ -78,7 +78,7 @@ tournament, but one file will do:
     3 Nemani Tabua
 
 ## What's proved, and what's tested
-Proved, for any entries, undos, wait and sin bin:
+Proved, for any entries, undos, amendments, wait and sin bin:
 - **The score.** An update's score is the sum of the published scoring entries that still stand, and
   its line ends with each team's name and points. It mentions the lead just when that has changed,
   and names the right team. Its playing time is no earlier than any of those entries'.
@@ -88,39 +88,48 @@ Proved, for any entries, undos, wait and sin bin:
   kick-off, no playing time is added, and so no sin bin is served.
 - **Accepting a score.** After the kick-off, a player who has had no card can always score, and can
   convert the team's try if that's the latest entry.
-- **Conversions.** Every standing conversion has an earlier, standing try by the same team, and no try
-  has two.
+- **Conversions.** Every standing conversion has an earlier, standing try by the same team, with no
+  other score or kick-off between. No try has two.
 - **The clock.** An entry's playing time is the real time from each standing kick-off or restart to
   the next whistle, added up. Its half is the number of kick-offs so far, and counts from the latest.
 - **The sin bin.** A score is never recorded for a player who has been sent off, or who has yet to
   serve the whole sin bin in playing time. The length that followers read is the one that's timed.
   A yellow card is for good just when the player already has one.
 - **Returns.** Each served yellow card gets one return, with the playing time at which it was served,
-  unless the player was sent off first. Nobody is announced as back before then, or after followers
-  have been told of the sending-off. A return that an undo makes early is taken back.
+  unless the player was sent off first. Nobody is announced as back before then. Once followers have
+  been told of a sending-off, an earlier return can only come as a late entry. A return that an undo
+  makes early is taken back.
 - **The wait.** An entry is published only after the wait that `--hold` gives, in order, and at most
   once. Whenever the time moves on or a line is entered, everything that's due is published. The end
   of the input ends the wait: every standing entry is then published, and no playing time is added.
 - **Undo.** A numbered undo is always tried, whatever came before it, and never refused for a score.
   It removes just that entry and its conversion. A published entry never goes without a correction
   that names it, and a correction names no entry that was still waiting.
+- **Amending.** The entry becomes what was typed, and its conversion stays, moves or goes as described
+  above. No entry gets another number or clock, no other entry is lost or says anything else, and a
+  refused amendment changes none. Afterward, the rules above for conversions and the sin bin still hold
+  for every entry, and nobody has a yellow card while in the sin bin, or any card once sent off. A
+  score can always be given to a teammate who has had no card.
+- **An amendment's correction.** A published entry never changes without a correction that has it as
+  it was and as it is. A correction names only published entries that changed. No return that's still
+  true is announced again.
 - **Printing.** The desk puts each of these updates and corrections into its queue, once. Standard
   output gets the updates that are taken from the queue, in order, and nothing else.
 
 The proofs start from a setup and keystrokes that have been read, and from the time that the desk is
-given. They don't say which other entries and undos are accepted, that the rest of the desk leaves its
-queue alone, or that the queue is taken promptly. Of a line's words, they cover only the score, the
-lead or result, and where the sin bin's length comes from.
+given. They don't say which other entries, undos and amendments are accepted, that the rest of the desk
+leaves its queue alone, or that the queue is taken promptly. Of a line's words, they cover only the
+score, the lead or result, and where the sin bin's length comes from.
 
 Tested against a slow model, on random matches in whole seconds, through the desk, a replay and a live
 run: every line that followers get, word for word, and when it comes. That includes the names, how a
-time is written, the half of a return, the clock of a correction, which entries and undos are
-accepted, and that a conversion comes straight after its try. The same matches are run with a slow
+time is written, the half of a return, the words and the clock of a correction, which entries, undos
+and amendments are accepted, and when a plain `U` undoes nothing. The same matches are run with a slow
 reader of the updates, and are cut off by each signal and by a failed read.
 
-Tested by examples: mistakes in the files and the keystrokes, the scorer's notes, exit codes, a
-simulated sleep of the computer, and a match of 10,000 lines.
+Tested by examples: mistakes in the files and the keystrokes, the scorer's notes, which entry a
+refused amendment names, exit codes, a simulated sleep of the computer, and matches of 10,000 lines.
 
 Checked at run time: that time never goes backward, that the wait isn't negative, that the sin bin is
-above zero, that a return follows a kick-off, that a shirt number that's printed is in the squad, and
-that no sum overflows.
+above zero, that a return follows a kick-off, that a shirt number that's printed is in the squad, that
+an amendment is to a score or a card, and that no sum overflows.
