@@ -1,14 +1,16 @@
 # Notes
 
 ## Open questions
-1. A card that stands between a try and its conversion can be amended to a try by the same team. Whose
-   conversion is it then? No later entry would have been refused, so the amendment is accepted. The
-   conversion keeps its words and belongs to the new try, as if the match had been typed that way. So
-   it's that try's undo or amendment that takes it along.
-2. An amendment can give a yellow card to a player whose later red card is already published. If the
-   sin bin ended before the red card, should followers hear of the return? The ticket says that a
-   return that's made true follows, so they do, as a late entry with its own time. Before amendments,
-   no return ever followed that player's sending-off.
+1. What should a late S do if it reaches back past a score or a card? After a try at 1:50, `S-20` at
+   2:00 would be published at 1:40, and the try has to stay as it is. The ticket doesn't refuse that,
+   but it breaks rule 7, so it's refused. The scorer can type `S-10`, or undo the try and type it again
+   after the `S-20`. To accept it, rule 7 would need an exception.
+2. Should a late S that's still waiting hold back a return that it makes early? Followers hear nothing
+   of its effects until it's published, so it doesn't. If a sin bin ends at 3:00 and `S-30` is typed at
+   3:02, they get the return at 3:05 and its correction at 3:07.
+3. A yellow card is typed while a G or a K is forgotten, and the late key then reaches back past it.
+   When does its sin bin start? The card keeps the stopped clock, so it starts from the whistle, and the
+   play before the card was typed counts as served. To avoid that, type the late key before the card.
 
 ## Rules that must always hold
 1. The score in an update is the sum of the scoring entries that have been published and still stand.
@@ -28,23 +30,30 @@
     conversion.
 13. No published entry is amended without a correction that gives its old and new words, and no
     correction names an entry that's still waiting.
+14. After a late K, S or G, the match clock reads as it would if the plain key had been typed at that
+    moment.
+15. A late K, S or G changes no score, and no entry that's already typed.
 
 ## Other rules
 - The feed runs the length of the wait behind the scorer, returns included. An update has the match
-  clock at which its entry was typed. A correction is published at once, and can't be undone.
+  clock of its entry's moment. That's when it was typed, less the seconds of a late K, S or G. The
+  correction for an undo or an amendment is published at once, and can't be undone.
 - When the input ends, no undo can come, so every wait is over. The match clock goes no further, and a
   player who is still in the sin bin isn't announced as back.
 - A signal or a failed read ends the input too, live or in a replay, and a half-typed line is dropped.
   After a signal, the program gives up on updates that can't be written within five seconds.
 - The program reads ordinary lines, so the terminal's own keys still act. Ctrl-S freezes the scorer's
   notes, and entries that are typed before Ctrl-Q can get a late clock.
-- A conversion has to be the next scoring entry after its try, with no kick-off between.
+- A conversion has to be the next scoring entry after its try, with no kick-off between. That goes by
+  the order of typing, even for a late K.
 - Undoing a try also undoes its conversion.
 - Any standing score or card can be amended to any score or card. The amendment gets no number, and
   doesn't restart the entry's wait. One that changes nothing is accepted, and publishes nothing.
 - An amended try keeps its conversion, made or missed, while it's a try by the same team. If it goes to
   the other team, so does the conversion, with no kicker named. If it's no longer a try, the conversion
   is undone, even if an earlier try has none. The scorer gets a note of either change.
+- A card between a try and its conversion can be amended to a try by the same team. The conversion keeps
+  its words and belongs to the new try, so it's that try's undo or amendment that takes it along.
 - An amendment is refused if its keys would have been refused at that point in the match. It's also
   refused if a later entry would then have been, or would turn from a first yellow card into a second
   or back. The reason names the earliest such entry.
@@ -52,7 +61,16 @@
   an undo's does. It has no "Off for". It covers any return that the amendment makes untrue, with no
   more words.
 - An amended card's sin bin runs from the entry's own playing time. A return that an amendment makes
-  true, and that's already past, follows as it does when a red card is undone.
+  true, and that's already past, follows as it does when a red card is undone. If followers already have
+  the player's later red card, the return is a late entry with its own time.
+- `K-40`, `S-40` and `G-40` are late keys, whose whistle went 40 seconds ago. The number is whole
+  seconds, spaces may surround the `-`, and `-0` is the plain key. H and F take no number, not even 0.
+- A late key is refused where the plain key would be, or if its moment is before the program started
+  (0:00 in a replay) or before that of the latest standing clock entry. A late S is also refused if its
+  clock is before that of a standing score or card, even one that's waiting. A tie is always allowed.
+- A late key waits from when it's typed, and until it's published the feed runs as if it hadn't been. A
+  return that it brings about follows its line, with the time at which the sin bin ended. One that it
+  makes early is corrected just before its line, with the same clock.
 - A clock entry (K, S, G, H or F) can be undone only while it's the latest. The clock is then as if it
   had never been typed, and a return that turns out to be early is corrected.
 - The H that reopens a match is a clock entry too, and undoing it puts the match back at full time. The
