@@ -248,6 +248,11 @@ const shirt_hint = "A score can be typed without a shirt number"
 fn explain_refusal(refusal: Refusal, setup: Setup) -> Text {
   match refusal {
     :out_of_turn(phase) => explain_phase(phase)
+    :before_start => "that's before the program started"
+    :before_whistle(number) => "that's before the whistle of entry {number}"
+    :behind_entry(number) => {
+      "entry {number} has a later match clock, so give fewer seconds, or undo it first"
+    }
     :no_try(side) => "{setup.team(side).name} have no try waiting for a conversion"
     :in_sin_bin(player, time_left) => {
       "{player_name(player, setup)} is in the sin bin for {format_time(time_left.round_up(1s))} more. {shirt_hint}"

@@ -388,7 +388,7 @@ fn Feed.clock_for_followers(self) -> MatchClock {
   reached = if @next_ready_entry() is some(entry) {
     entry.clock
   } else {
-    @sheet.clock_at(@now - @hold)
+    latest.clock_at(@now - @hold)
   }
 
   MatchClock { ..latest.clock, played: reached.played }

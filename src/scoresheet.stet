@@ -15,9 +15,14 @@ pub type Card = yellow | second_yellow | red
 
 pub type Event = whistle(Whistle) | score(Scoring) | card(Player, Card)
 
-// `clock` is the match clock just after the event. For a conversion, `converts` is its try's
-// number.
-pub data Entry { number: Int, typed_at: Duration, clock: MatchClock, event: Event, converts: Int? }
+pub data Entry {
+  number: Int,
+  typed_at: Duration,
+  happened_at: Duration,  // earlier than `typed_at` only for a late K, S or G
+  clock: MatchClock,      // just after the event, going by the entries up to this one
+  event: Event,
+  converts: Int?,  // for a conversion, its try's number
+}
 
 // What an amendment did to one entry. `amended` is none for a conversion that has lost its try.
 pub data Change { original: Entry, amended: Entry? }
@@ -26,6 +31,9 @@ pub data Score { home: Int, away: Int }
 
 pub type Refusal =
   | out_of_turn(Phase)
+  | before_start
+  | before_whistle(Int)
+  | behind_entry(Int)  // A late S would set the clock back past this score or card.
   | no_try(Side)
   | in_sin_bin(Player, time_left: Duration)
   | sent_off(Player)
@@ -266,22 +274,22 @@ fn Scoresheet.points_through(self, number: Int, side: Side) -> Int {
   @entries.sum(entry => if entry.number <= number { Int(entry.event.points_for(side)) } else { 0 })
 }
 
+// The clock at a time that's no earlier than the latest whistle.
 pub fn Scoresheet.clock_at(self, time: Duration) -> MatchClock {
   claim result.played.micros() == playing_time(@entries, time)
-  claim if every entry in @entries { entry.typed_at <= time } {
-    (result.phase is :running) == is_in_play(@entries, @last_number)
-  }
+  claim (result.phase is :running) == is_in_play(@entries, @last_number)
 
-  entry = @entries.last_where(entry => entry.typed_at <= time) else return MatchClock {}
+  entry = @entries.last() else return MatchClock {}
 
   proof between_entries(@entries, entry.number, entry.typed_at, time)
-  prove if every other in @entries { other.typed_at <= time } {
-    is_in_play(@entries, entry.number) == is_in_play(@entries, @last_number)
-  } by {
-    in_play_after_all(@entries, entry.number, @last_number)
-  }
+  proof in_play_after_all(@entries, entry.number, @last_number)
 
-  entry.clock.after_waiting(time - entry.typed_at)
+  entry.clock_at(time)
+}
+
+// The clock at another time, if no whistle comes between this entry and then.
+pub fn Entry.clock_at(self, time: Duration) -> MatchClock {
+  @clock.after_waiting(time - @happened_at)
 }
 
 // The clock as it first reached this playing time, which has to be after a kick-off.
@@ -304,8 +312,9 @@ pub fn Scoresheet.clock_when_played(self, played: Duration) -> MatchClock {
 }
 
 // Scores are accepted at half-time and full time, which is when the scorer can check with the
-// referee.
-pub fn Scoresheet.record(edit self, event: Event, now: Duration) -> Entry {
+// referee. `ago` is how long before now a K, an S or a G should have been typed.
+pub fn Scoresheet.record(edit self, event: Event, now: Duration, ago: Duration = 0s) -> Entry {
+  require ago == 0s or (ago > 0s and event is :whistle(:kick_off | :stop | :restart))
   proved require now >= 0s and every entry in @entries { entry.typed_at <= now }
   claim if fails { identical(self, old self) }
   claim if succeeds {
@@ -366,11 +375,13 @@ pub fn Scoresheet.record(edit self, event: Event, now: Duration) -> Entry {
     }
   }
 
-  var recorded = event, clock = @clock_at(now), converts: Int? = none
+  happened_at = now - ago
+  var recorded = event, clock = @clock_at(happened_at), converts: Int? = none
   match event {
     :whistle(typed) => {
       whistle = if typed is :end_half and clock.phase is :full_time { :reopen } else { typed }
       clock = clock.after_whistle(whistle) else fail Refusal.out_of_turn(clock.phase)
+      if ago > 0s { @check_reaches_back(happened_at, clock) }
       recorded = :whistle(whistle)
     }
     :score(_) | :card(_, _) => {
@@ -380,13 +391,35 @@ pub fn Scoresheet.record(edit self, event: Event, now: Duration) -> Entry {
     }
   }
 
-  entry = Entry { number: @last_number + 1, typed_at: now, clock, event: recorded, converts }
+  entry = Entry {
+    number: @last_number + 1,
+    typed_at: now,
+    happened_at,
+    clock,
+    event: recorded,
+    converts,
+  }
+
   proof in_play_after_all(@entries, @last_number, entry.number)
   prove every other in @entries { other.clock.played <= clock.played }
 
   @last_number = entry.number
   @entries.push(entry)
   entry
+}
+
+// Fails unless a whistle can be put at this earlier time, with this clock.
+fn Scoresheet.check_reaches_back(self, time: Duration, clock: MatchClock) {
+  if time < 0s { fail Refusal.before_start }
+  if @entries.last_where(entry => entry.event is :whistle(_)) is some(whistle)
+      and time < whistle.happened_at {
+    fail Refusal.before_whistle(whistle.number)
+  }
+
+  // That entry has to keep its clock, and no later update may have an earlier one.
+  if @entries.last() is some(latest) and clock.played < latest.clock.played {
+    fail Refusal.behind_entry(latest.number)
+  }
 }
 
 // The playing time at which a yellow card has been served.
@@ -506,7 +539,10 @@ pub fn Scoresheet.undo(edit self, number: Int) -> List<Entry> {
 pub fn Entry.falls_with(self, number: Int) -> Bool { @number == number or @converts == number }
 
 pub spec fn has_same_place(a: Entry, b: Entry) -> Bool {
-  a.number == b.number and a.typed_at == b.typed_at and a.clock == b.clock
+  a.number == b.number
+    and a.typed_at == b.typed_at
+    and a.happened_at == b.happened_at
+    and a.clock == b.clock
 }
 
 pub spec fn says_the_same(original: Entry, entries: [Entry]) -> Bool {

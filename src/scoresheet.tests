@@ -176,3 +176,52 @@ test "an amended yellow card may be a second one, but no later card may change" 
   expect sheet.amend(each(3, 4), yellow).is_empty()
   expect sheet.amend(3, goal) fails :later_yellow_changes(4)
 }
+
+test "a late whistle sets the clock as the plain key would have at that moment" {
+  (before, whistle) = each((Whistle.end_half, Whistle.kick_off), (Whistle.stop, Whistle.restart))
+  ago = each(0s, 1ms, 20s, 50s)
+  var late = sheet_with([:whistle(before)]), plain = sheet_with([:whistle(before)])
+  for (event, now) in [(Event.whistle(whistle), 1m), (Event.whistle(:stop), 2m)] {
+    expect late.record(event, now, ago).clock == plain.record(event, now - ago).clock
+    expect late.clock_at(now + 5s) == plain.clock_at(now + 5s)
+  }
+}
+
+test "a late whistle leaves the entries since its moment alone, and so does its undo" {
+  before = sheet_with([:whistle(:stop), scored(:away, "T"), :card(seven, :yellow)])
+  var sheet = copy before
+  restart = sheet.record(:whistle(:restart), 1m, ago: 45s)
+  expect sheet.entries == before.entries + [restart] and sheet.clock_at(1m).played == 55s
+  _ = sheet.undo(restart.number)
+  expect sheet.entries == before.entries and sheet.clock_at(1m).played == 10s
+}
+
+test "a late whistle can go back to the start or the latest standing whistle, and no further" {
+  var sheet = Scoresheet.new(2m)
+  expect sheet.record(:whistle(:kick_off), 10s, ago: 10_001ms) fails :before_start
+  _ = sheet.record(:whistle(:kick_off), 10s, ago: 10s)
+  _ = sheet.record(:whistle(:stop), 1m, ago: 20s)
+  expect sheet.record(:whistle(:restart), 70s, ago: 30_001ms) fails :before_whistle(2)
+  _ = sheet.record(:whistle(:restart), 70s, ago: 30s)
+  for number in [3, 2] { _ = sheet.undo(number) }
+  expect sheet.record(:whistle(:stop), 80s, ago: 80s).clock.played == 0s
+}
+
+test "a late whistle that's out of turn is refused as the plain key is" {
+  var sheet = sheet_with([])
+  expect sheet.record(:whistle(:restart), 1m, ago: each(5s, 1h)) fails :out_of_turn(:running)
+}
+
+test "a late stoppage can't set the clock back past a standing score or card" {
+  var sheet = sheet_with([each(scored(:home, "T"), :card(seven, :yellow))])
+  expect sheet.record(:whistle(:stop), 30s, ago: 21s) fails :behind_entry(2)
+  expect sheet.record(:whistle(:stop), 30s, ago: 20s).clock.played == 10s
+  for number in [3, 2] { _ = sheet.undo(number) }
+  expect sheet.record(:whistle(:stop), 30s, ago: 21s).clock.played == 9s
+}
+
+test "a late stoppage can go back past a score that has an earlier clock" {
+  var sheet = sheet_with([:whistle(:stop), scored(:home, "T")])
+  _ = sheet.record(:whistle(:restart), 30s, ago: 18s)
+  expect sheet.record(:whistle(:stop), 30s, ago: 15s).clock.played == 13s
+}
