@@ -14,7 +14,7 @@ pub type News =
   | returned(SinBin)
   // An undo or an amendment has made it true, and play has moved on.
   | returned_earlier(SinBin, MatchClock)
-  | return_withdrawn(SinBin)  // An undo has set the clock back to before the return.
+  | return_withdrawn(SinBin)  // An undo or a late S has set the clock back to before the return.
 
 // `card` is the yellow card's entry number, and `ends` is a playing time.
 pub data SinBin { card: Int, player: Player, ends: Duration }
@@ -29,6 +29,7 @@ pub type Feed {
   pub readonly now: Duration = 0s,
   published: Int = 0,
   announced_returns: List<SinBin> = [],
+  set_back_by: Int? = none,  // the number of a late S whose corrections have begun
 }
   claim 0 <= @published <= @sheet.last_number
   claim @now >= 0s and every entry in @sheet.entries { entry.typed_at <= @now }
@@ -134,12 +135,12 @@ pub fn Feed.advance_to(edit self, now: Duration) {
 // Makes every entry due, without letting any time pass in the match.
 pub fn Feed.stop_waiting(edit self) { @hold = 0s }
 
-pub fn Feed.record(edit self, event: Event) -> Entry {
+pub fn Feed.record(edit self, event: Event, ago: Duration = 0s) -> Entry {
   claim @published == old @published
   claim if succeeds { result.typed_at == @now and result.number > @published }
-  claim Scoresheet.record(event: event) called and Scoresheet.record.calls.size == 1
+  claim Scoresheet.record(event: event, ago: ago) called and Scoresheet.record.calls.size == 1
 
-  @sheet.record(event, @now)
+  @sheet.record(event, @now, ago)
 }
 
 pub fn Feed.is_published(self, entry: Entry) -> Bool { entry.number <= @published }
@@ -211,7 +212,10 @@ pub fn Feed.next_update(edit self) -> Update? {
   match news {
     :happened(entry) => @published = entry.number
     :returned(sin_bin) | :returned_earlier(sin_bin, _) => @announced_returns.push(sin_bin)
-    :return_withdrawn(sin_bin) => @announced_returns.retain(other => other != sin_bin)
+    :return_withdrawn(sin_bin) => {
+      @announced_returns.retain(other => other != sin_bin)
+      @set_back_by = @next_ready_entry()?.number
+    }
     :withdrawn(_) | :amended(_) => panic("only the scorer withdraws or amends entries")
   }
 
@@ -220,12 +224,10 @@ pub fn Feed.next_update(edit self) -> Update? {
 
 fn Feed.next_news(self) -> (MatchClock, News)? {
   clock = @clock_for_followers()
-  if @announced_returns.first_where(sin_bin => sin_bin.ends > clock.played) is some(early) {
-    return (clock, :return_withdrawn(early))
-  }
+  if @return_after(clock) is some(early) { return (clock, :return_withdrawn(early)) }
 
   if @next_return() is some(sin_bin) and sin_bin.ends <= clock.played {
-    ended = @sheet.clock_when_played(sin_bin.ends)
+    ended = @sheet.clock_when_played(@published, sin_bin.ends)
     is_late =
       @sheet.entries.any(entry => @is_published(entry) and entry.clock.played >= sin_bin.ends)
     return if is_late {
@@ -236,7 +238,13 @@ fn Feed.next_news(self) -> (MatchClock, News)? {
   }
 
   entry = try @next_ready_entry()
+  if @return_after(entry.clock) is some(early) { return (entry.clock, :return_withdrawn(early)) }
   (entry.clock, :happened(entry))
+}
+
+// A return that has been announced, and that this clock hasn't reached.
+fn Feed.return_after(self, clock: MatchClock) -> SinBin? {
+  @announced_returns.first_where(sin_bin => sin_bin.ends > clock.played)
 }
 
 // Returns the correction, if followers had been told of anything that's removed.
@@ -363,7 +371,8 @@ fn SinBin.is_ruled_out_by(self, entry: Entry) -> Bool {
 
 fn Feed.score(self) -> Score { @sheet.score_through(@published) }
 
-// How far the feed has got. It doesn't pass an entry until that has been published.
+// How far the feed has got. It doesn't pass an entry until that has been published, and a late
+// whistle doesn't move it before its own line or corrections.
 fn Feed.clock_for_followers(self) -> MatchClock {
   claim @has_reached(result.played) and @is_current(result)
   claim every entry in @sheet.entries {
@@ -385,13 +394,8 @@ fn Feed.clock_for_followers(self) -> MatchClock {
   }
 
   latest = @sheet.entries.last_where(entry => @is_published(entry)) else return MatchClock {}
-  reached = if @next_ready_entry() is some(entry) {
-    entry.clock
-  } else {
-    latest.clock_at(@now - @hold)
-  }
-
-  MatchClock { ..latest.clock, played: reached.played }
+  next = @next_ready_entry() else return latest.clock_at(@now - @hold)
+  latest.clock_at(if @set_back_by == next.number { next.happened_at } else { next.typed_at })
 }
 
 // All sin bins are the same length, so the earliest card is the first to end.

@@ -65,9 +65,9 @@ fn Feed.news_at(edit self, now: Duration) -> List<News> {
   @updates_at(now).map(update => update.news)
 }
 
-fn Feed.record_at(edit self, now: Duration, event: Event) {
+fn Feed.record_at(edit self, now: Duration, event: Event, ago: Duration = 0s) {
   _ = @updates_at(now)
-  _ = @record(event)
+  _ = @record(event, ago)
 }
 
 // Entry 2 is a yellow card at 10s.
@@ -224,4 +224,47 @@ test "a yellow card that's amended in before a red one has a late return, if it 
   expect feed.amend(2, :card(seven, :yellow)) is not none
   news = feed.news_at(1h)
   expect if is_served { news is [:returned_earlier(_, _)] } else { news.is_empty() }
+}
+
+test "a late restart waits from when it's typed, and the return that it brings follows it" {
+  var feed = with_yellow_card()
+  feed.record_at(2m, :whistle(:stop))
+  feed.record_at(5m, :whistle(:restart), ago: 1m)
+  expect feed.news_at(5m + 4999ms).is_empty()
+  expect feed.updates_at(5m + 5s) is [restart, back]
+    and back.news == :returned(served)
+    and (restart.clock.played, back.clock.played) == (2m, 130s)
+}
+
+test "each return that a late stoppage makes early is corrected just before it, with its clock" {
+  var feed = with_yellow_card()
+  feed.record_at(20s, :card(Player { side: :away, shirt: 3 }, :yellow))
+  feed.record_at(150s, :whistle(:stop), ago: 30s)
+  expect feed.news_at(154s).is_empty()
+  updates = feed.updates_at(each(155s, 1h))
+  expect updates.map(update => update.news)
+    is [:return_withdrawn(_), :return_withdrawn(_), :happened(_)]
+  expect updates.all(update => update.clock.played == 2m)
+}
+
+test "a late stoppage at the very end of a sin bin leaves the return alone" {
+  var feed = with_yellow_card()
+  feed.record_at(150s, :whistle(:stop), ago: 20s)
+  expect feed.news_at(1h) is [:happened(_)]
+}
+
+test "a late stoppage that's waiting doesn't hold up a return, however often the feed is read" {
+  var feed = with_yellow_card()
+  feed.record_at(132s, :whistle(:stop), ago: 30s)
+  feed.record_at(133s, :whistle(:end_half))
+  updates = feed.updates_at(each(134s, 135s, 1h)) + feed.updates_at(1h)
+  expect updates.map(update => update.news)
+    is [:returned(_), :return_withdrawn(_), :happened(_), :happened(_)]
+  expect updates[0].clock == MatchClock { phase: :running, half: 1, played: 130s }
+}
+
+test "a correction's clock doesn't give away a late whistle that's waiting" {
+  var feed = with_yellow_card()
+  feed.record_at(1m, :whistle(:stop), ago: 30s)
+  expect feed.undo(2)?.clock == MatchClock { phase: :running, half: 1, played: 55s }
 }

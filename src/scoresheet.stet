@@ -292,8 +292,9 @@ pub fn Entry.clock_at(self, time: Duration) -> MatchClock {
   @clock.after_waiting(time - @happened_at)
 }
 
-// The clock as it first reached this playing time, which has to be after a kick-off.
-pub fn Scoresheet.clock_when_played(self, played: Duration) -> MatchClock {
+// The clock as it first reached this playing time, going by the entries up to this number. The time
+// has to be after a kick-off.
+pub fn Scoresheet.clock_when_played(self, number: Int, played: Duration) -> MatchClock {
   claim result.played == played
 
   // A time that ends on a whistle belongs to the play before the whistle.
@@ -301,7 +302,8 @@ pub fn Scoresheet.clock_when_played(self, played: Duration) -> MatchClock {
     if playing_time(@entries, time) >= played.micros() { result.phase is :running }
   }
 
-  entry = @entries.last_where(entry => entry.clock.played < played) else panic("play has begun")
+  entry = @entries.last_where(entry => entry.number <= number and entry.clock.played < played)
+    else panic("play has begun")
   prove every time: Duration {
     if playing_time(@entries, time) >= played.micros() { entry.clock.phase is :running }
   } by {
