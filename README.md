@@ -25,9 +25,20 @@ waiting ones are lost.
 | `K`, `H`, `F` | kick off a half, end a half, full time |
 | `H` after `F` | reopen the match, in the break after the latest half |
 | `S`, `G` | stop the clock, go again |
+| `K-40`, `S-40`, `G-40` | a kick-off, a stoppage or a restart that was 40 seconds ago |
 | `U`, `U4` | undo the latest entry, or entry 4 |
 | `4=N2T` | amend entry 4, a score or a card, to be `N2T` |
 | `?` | list the entries, the clock and the score, for the scorer only |
+
+If you're late with a `K`, an `S` or a `G`, say by how many whole seconds. The match clock and the sin
+bins count from that moment. The entry waits from when it's typed, and has no effect on the feed
+until it's published. Followers then get any return that it brings about, or a correction for one that
+it makes early.
+
+- It can't go back to before the program started, or before the latest `K`, `S`, `G`, `H` or `F`.
+- Entries that are already typed keep their clocks, so type it before any score or card that came after
+  the whistle. An `S` that would set the clock back past one is refused: give fewer seconds, or undo that
+  entry and type it again afterward.
 
 An amendment turns any standing score or card into any other. The entry keeps its number, its place and
 its match clock, and a sin bin runs from that clock. A waiting entry changes quietly. For a published

@@ -61,7 +61,11 @@ pub fn Desk.enter(edit self, line: Str) {
   // An entry, an amendment or a numbered undo is always tried as it was typed, whatever came
   // before.
   claim is_blank_or_comment(line) or shorthand.parse(line: line) called
-  claim after shorthand.parse returned :record(typed) { Feed.record(event: typed) called }
+  claim after shorthand.parse returned :record(typed) { Feed.record(event: typed, ago: 0s) called }
+  claim after shorthand.parse returned :record_late(whistle, typed) {
+    Feed.record(event: :whistle(whistle), ago: typed) called
+  }
+
   claim after shorthand.parse returned :undo(asked) { Feed.undo(number: asked) called }
   claim after shorthand.parse returned :amend(asked, meant) {
     Feed.amend(number: asked, event: meant) called
@@ -146,7 +150,8 @@ fn Desk.publish_due(edit self) {
 
 fn Desk.run(edit self, command: Command) {
   match command {
-    :record(event) => @record(event)
+    :record(event) => @record(event, ago: 0s)
+    :record_late(whistle, ago) => @record(:whistle(whistle), ago)
     :amend(number, event) => @amend(number, event)
     :undo(number) => @undo(number)
     :undo_latest => @undo_latest()
@@ -156,8 +161,8 @@ fn Desk.run(edit self, command: Command) {
   @last_line = if command is :amend(_, _) { :amendment } else { :ordinary }
 }
 
-fn Desk.record(edit self, event: Event) {
-  entry = @feed.record(event)
+fn Desk.record(edit self, event: Event, ago: Duration) {
+  entry = @feed.record(event, ago)
   confirmation = numbered(entry, @setup)
 
   // A score while the clock isn't running often means that a G or a K was forgotten.
@@ -237,6 +242,8 @@ fn explain_typo(typo: Typo, setup: Setup) -> Text {
     :unknown_code => "the codes are {setup.methods.keys().join(", ")}, Y and R"
     :card_without_shirt => "a card needs a shirt number"
     :not_score_or_card => "expected a score or a card after the ="
+    :not_seconds => "expected whole seconds after the -, as in G-40"
+    :takes_no_seconds => "only K, S and G take a number of seconds"
     :unknown_shirt(player) => {
       "{setup.team(player.side).name} have no number {player.shirt}. {shirt_hint}"
     }

@@ -82,6 +82,24 @@ test "a refused amendment says why" {
     == ["REFUSED 2=NT: that would change whether entry 3 is a second yellow card"]
 }
 
+test "a late whistle has the plain key's note, and moves the scorer's clock at once" {
+  expect last_notes(["K", "S-4", "G-12"]) == ["3. Play resumes"]
+  expect last_notes(["K", "S-4", "G-12", "?"], hold: 15s)[1..] == [
+    "2. The clock is stopped [1st half, 0:06]",
+    "3. Play resumes [1st half, 0:06] (waiting)",
+    "Now: 1st half, 0:28. Namatakula 0, Votua 0",
+  ]
+}
+
+test "a refused late whistle says why" {
+  expect last_notes(["K-1"]) == ["REFUSED K-1: that's before the program started"]
+  expect last_notes(["K", "H", "K-11"]) == ["REFUSED K-11: that's before the whistle of entry 2"]
+  expect last_notes(["K", "H-5"]) == ["REFUSED H-5: only K, S and G take a number of seconds"]
+  expect last_notes(["K", "S-"]) == ["REFUSED S-: expected whole seconds after the -, as in G-40"]
+  expect last_notes(["K", "NT", "S-11"])
+    == ["REFUSED S-11: entry 2 has a later match clock, so give fewer seconds, or undo it first"]
+}
+
 test "a refused undo says what to do" {
   expect last_notes(["K", "U2"])
     == ["REFUSED U2: no entry 2 is standing, and ? lists the ones that are"]

@@ -27,6 +27,7 @@ type Hold = Duration where it >= 0s, "can't be negative"
 //   K, H, F   kick off a half, end a half, full time
 //   H         after F, reopen the match
 //   S, G      stop the clock, go again
+//   G-40      play resumed 40 seconds ago, and likewise K-40 and S-40
 //   U, U4     undo the latest entry, or entry 4
 //   4=N2T     amend entry 4, a score or a card, to be N2T
 //   ?         list the entries, the clock and the score

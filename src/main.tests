@@ -555,3 +555,7 @@ test "an amendment can't make a later yellow a second one, but can bring back a 
 test "the help shows how to amend" with scenarios {
   with_tool(() => { expect run_command("--help").stdout.contains("4=N2T") })
 }
+
+test "the help shows how to say when the whistle went" with scenarios {
+  with_tool(() => { expect run_command("--help").stdout.contains("G-40") })
+}

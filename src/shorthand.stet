@@ -3,7 +3,13 @@ import ./clock { Whistle }
 import ./scoresheet { Card, Event, Player, Scoring }
 import ./setup { Setup, Side, parse_number }
 
-pub type Command = record(Event) | amend(Int, Event) | undo_latest | undo(Int) | show_status
+pub type Command =
+  | record(Event)
+  | record_late(Whistle, ago: Duration)
+  | amend(Int, Event)
+  | undo_latest
+  | undo(Int)
+  | show_status
 
 pub type Typo =
   | unreadable
@@ -12,6 +18,8 @@ pub type Typo =
   | unknown_shirt(Player)
   | card_without_shirt
   | not_score_or_card
+  | not_seconds
+  | takes_no_seconds
 
 const digits = ascii_set("0123456789")
 
@@ -34,6 +42,12 @@ table card_for(code: Str) -> Card? {
 pub fn parse(line: Str, setup: Setup) -> Command {
   keys = line.trim().upper_ascii()
   if whistle_for(keys) is some(whistle) { return :record(:whistle(whistle)) }
+  if keys.cut('-') is (key, some(seconds)) and whistle_for(key.trim()) is some(whistle) {
+    if whistle is not :kick_off | :stop | :restart { fail Typo.takes_no_seconds }
+    ago = Duration.from_seconds(parse_number(seconds.trim()) else fail Typo.not_seconds)
+    return :record_late(whistle, ago)
+  }
+
   if keys == "?" { return :show_status }
   if keys == "U" { return :undo_latest }
   if keys.strip_prefix("U") is some(number) {

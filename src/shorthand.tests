@@ -25,10 +25,21 @@ test "an amendment is a number, an equals sign, and a score or a card" {
   expect read_keys("4=N77T") fails :unknown_shirt(_)
 }
 
+test "a late whistle is K, S or G, a dash and whole seconds" {
+  expect read_keys(each("G-40", " g - 40 ", "G\t-040")) == :record_late(:restart, 40s)
+  expect read_keys("K-0") == :record_late(:kick_off, 0s)
+  expect read_keys("S-600") == :record_late(:stop, 10m)
+  for keys in ["H-5", "F-5", "H-0"] { expect read_keys(keys) fails :takes_no_seconds }
+  for keys in ["S-", "S-1.5", "S--5", "S-+5", "S-1:00", "S-4 0", "S-5s", "S-99999999999"] {
+    expect read_keys(keys) fails :not_seconds
+  }
+}
+
 test "a team may have a whistle's letter" {
   var setup = sample_setup()
   setup.home.letter = 'K'
   expect parse("K", setup) == :record(:whistle(:kick_off))
+  expect parse("K-7", setup) == :record_late(:kick_off, 7s)
   expect parse("KT", setup) == :record(scored(:home, "T"))
 }
 
@@ -44,5 +55,5 @@ test "a typo is refused, not guessed at" {
 }
 
 test "no text makes the parser panic" (rest: Text) {
-  _ = read_keys(each("", "N", "N7", "U", "4=") + rest) catch _ { return }
+  _ = read_keys(each("", "N", "N7", "U", "4=", "G-") + rest) catch _ { return }
 }
