@@ -6,11 +6,26 @@ import ./feed { Feed, SinBin, Update }
 import ./scoresheet { Change, Event, Player, Scoring }
 import ./setup { Kind, Method, Side }
 
-pub data Note { number: Int, second: Int, event: Event }
+// `second` is when it was typed, and `ago` is the number after a late key.
+pub data Note { number: Int, second: Int, event: Event, ago: Int = 0 }
+
 pub data Model { sin_bin_seconds: Int, notes: List<Note> = [], now: Int = 0 }
 
+pub fn Note.moment(self) -> Int { @second - @ago }
+
+// The match as it was just after an entry.
+pub fn as_of(model: Model, note: Note) -> Model {
+  notes = model.notes.filter(other => other.number <= note.number)
+  Model { ..model, notes, now: note.moment() }
+}
+
+// The match as it had been typed at the end of a second.
+pub fn at_second(model: Model, second: Int) -> Model {
+  Model { ..model, notes: model.notes.filter(note => note.second <= second), now: second }
+}
+
 fn Model.last_whistle(self, second: Int) -> Event? {
-  @notes.last_where(note => note.second <= second and note.event is :whistle(_))?.event
+  @notes.last_where(note => note.moment() <= second and note.event is :whistle(_))?.event
 }
 
 pub fn Model.seconds_played(self, from: Int, to: Int) -> Int {
@@ -22,21 +37,36 @@ pub fn Model.seconds_played(self, from: Int, to: Int) -> Int {
   played
 }
 
-pub fn Model.has_served(self, card: Note, second: Int) -> Bool {
-  @seconds_played(card.second, second) >= @sin_bin_seconds
+fn Model.played(self) -> Int { @seconds_played(0, @now) }
+
+pub fn Model.has_served(self, card: Note) -> Bool {
+  @played() - as_of(self, card).played() >= @sin_bin_seconds
 }
 
-fn Model.is_sent_off(self, player: Player, second: Int) -> Bool {
-  known = @notes.filter(note => note.second <= second).map(note => note.event)
+fn Model.is_sent_off(self, player: Player) -> Bool {
+  known = @notes.map(note => note.event)
   known.has(:card(player, :red)) or known.count(event => event == :card(player, :yellow)) == 2
 }
 
 fn Model.is_on_field(self, player: Player) -> Bool {
-  not @is_sent_off(player, @now)
-    and @notes.all(note => note.event != :card(player, :yellow) or @has_served(note, @now))
+  not @is_sent_off(player)
+    and @notes.all(note => note.event != :card(player, :yellow) or @has_served(note))
 }
 
-pub fn Model.allows(self, event: Event) -> Bool {
+fn Model.can_go_back(self, ago: Int) -> Bool {
+  then = Model { ..self, now: @now - ago }
+  played = then.played()
+  then.now >= 0 and @notes.all(note => {
+    if note.event is :whistle(_) {
+      note.moment() <= then.now
+    } else {
+      as_of(self, note).played() <= played
+    }
+  })
+}
+
+pub fn Model.allows(self, event: Event, ago: Int) -> Bool {
+  if ago > 0 and not @can_go_back(ago) { return false }
   :whistle(last) = @last_whistle(@now) else return event == :whistle(:kick_off)
   match event {
     :whistle(:kick_off) => last is :end_half
@@ -45,7 +75,7 @@ pub fn Model.allows(self, event: Event) -> Bool {
     :whistle(:end_half) => last is :kick_off | :stop | :restart | :full_time
     :whistle(:full_time) => last is not :full_time
     :whistle(:reopen) => panic("the model notes an H as it was typed")
-    :card(player, :red) => not @is_sent_off(player, @now)
+    :card(player, :red) => not @is_sent_off(player)
     :card(player, _) => @is_on_field(player)
     :score(scoring) => {
       if scoring.shirt is some(shirt) and not @is_on_field(Player { side: scoring.side, shirt }) {
@@ -104,7 +134,7 @@ pub fn Model.amend(edit self, index: Int, meant: Event) -> Bool {
     }
 
     again.now = note.second
-    if not again.allows(event) { return false }
+    if not again.allows(event, note.ago) { return false }
     again.notes.push(Note { ..note, event })
     if at != index and again.is_second_yellow(note) != @is_second_yellow(note) { return false }
   }
@@ -119,20 +149,22 @@ pub fn Model.is_second_yellow(self, note: Note) -> Bool {
 }
 
 // A player has returned unless he was sent off before the sin bin was served.
-pub fn Model.returned_cards(self, second: Int) -> List<Int> {
+pub fn Model.returned_cards(self) -> List<Int> {
   @notes.filter_map(card => {
     :card(player, :yellow) = card.event else return none
-    for end in card.second..=second {
-      if @has_served(card, end) {
-        return if @is_sent_off(player, end - 1) { none } else { card.number }
-      }
-    }
-
-    none
+    sending_off = @notes.first_where(
+      note => note.event is :card(_, _) and as_of(self, note).is_sent_off(player)
+    )
+    until = if sending_off is some(note) { as_of(self, note) } else { self }
+    if until.has_served(card) { card.number } else { none }
   })
 }
 
-type Follower { events: Map<Int, Event> = Map(), returns: List<SinBin> = [] }
+type Follower {
+  events: Map<Int, Event> = Map(),
+  clocks: Map<Int, Duration> = Map(),
+  returns: List<SinBin> = [],
+}
 
 fn Follower.points(self, side: Side) -> Int {
   @events.values().sum(event => {
@@ -146,6 +178,7 @@ fn Follower.hear(edit self, update: Update) {
     :happened(entry) => {
       expect @events.keys().all(number => number < entry.number)
       @events[entry.number] = entry.event
+      @clocks[entry.number] = update.clock.played
     }
     :withdrawn(entries) => for entry in entries {
       expect @events.has(entry.number)
@@ -161,6 +194,7 @@ fn Follower.hear(edit self, update: Update) {
   }
 
   expect (update.score.home, update.score.away) == (@points(:home), @points(:away))
+  expect @events.keys().all(number => @clocks[number] <= update.clock.played)
   last_whistle = @events.values().last_where(event => event is :whistle(_))
   expect (update.clock.phase is :full_time) == (last_whistle is some(:whistle(:full_time)))
 }
@@ -212,6 +246,13 @@ pub fn Model.random_event(self, edit rng: random.Rng) -> Event {
   })
 }
 
+// Half of all K, S and G keys are late, and some go back a second too far.
+pub fn Model.random_ago(self, event: Event, edit rng: random.Rng) -> Int {
+  if event is not :whistle(:kick_off | :stop | :restart) or rng.below(2) == 0 { return 0 }
+  earliest = @notes.last_where(note => note.event is :whistle(_))?.moment() else 0
+  rng.below(@now - earliest + 2)
+}
+
 pub type HoldSeconds = Int where 0 <= it <= 6
 
 test "a follower believes just what the model says" (seed: u32, hold: HoldSeconds) {
@@ -236,15 +277,17 @@ test "a follower believes just what the model says" (seed: u32, hold: HoldSecond
       }
     } else {
       event = model.random_event(edit rng)
-      if model.allows(event) {
-        entry = feed.record(event)
-        expect entry.clock.played == 1s * model.seconds_played(0, model.now)
-        model.notes.push(Note { number: entry.number, second: model.now, event })
+      ago = model.random_ago(event, edit rng)
+      if model.allows(event, ago) {
+        entry = feed.record(event, 1s * ago)
+        expect entry.clock.played == 1s * model.seconds_played(0, model.now - ago)
+        model.notes.push(Note { number: entry.number, second: model.now, event, ago })
       } else {
-        expect feed.record(event) fails _
+        expect feed.record(event, 1s * ago) fails _
       }
     }
 
+    expect feed.sheet.clock_at(feed.now).played == 1s * model.played()
     model.now += rng.below(7)
     feed.advance_to(1s * model.now)
     while feed.next_update() is some(update) { follower.hear(update) }
@@ -252,6 +295,6 @@ test "a follower believes just what the model says" (seed: u32, hold: HoldSecond
     seen = model.notes.filter(note => note.second + hold <= model.now)
     expect follower.events.keys() == seen.map(note => note.number)
     expect follower.returns.map(sin_bin => sin_bin.card).sorted()
-      == model.returned_cards(model.now - hold)
+      == at_second(model, model.now - hold).returned_cards()
   }
 }

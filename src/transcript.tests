@@ -6,7 +6,7 @@ import server/scenarios { HostProcess, run_command, start_command, wait }
 import ./desk { Desk }
 import ./faults { BrokenInput, SlowReader }
 import ./main
-import ./model { HoldSeconds, Model, Note }
+import ./model { HoldSeconds, Model, Note, as_of, at_second }
 import ./scoresheet { Event }
 import ./setup { Draft, Kind, Side }
 
@@ -44,17 +44,6 @@ fn keys_for(event: Event) -> Text {
   }
 }
 
-// The match as it was just after an entry.
-fn as_of(model: Model, note: Note) -> Model {
-  notes = model.notes.filter(other => other.number <= note.number)
-  Model { ..model, notes, now: note.second }
-}
-
-// The match as it was at the end of a second.
-fn at_second(model: Model, second: Int) -> Model {
-  Model { ..model, notes: model.notes.filter(note => note.second <= second), now: second }
-}
-
 fn latest_whistle(model: Model) -> Event? {
   model.notes.last_where(note => note.event is :whistle(_))?.event
 }
@@ -71,7 +60,7 @@ fn clock_text(model: Model) -> Text {
   match latest_whistle(model) {
     some(:whistle(:full_time)) => "Full time"
     some(:whistle(:end_half)) => if period(model) == "1st half" { "Half-time" } else { "Break" }
-    else => "{period(model)}, {stamp(model.seconds_played(start.second, model.now))}"
+    else => "{period(model)}, {stamp(model.seconds_played(start.moment(), model.now))}"
   }
 }
 
@@ -127,6 +116,7 @@ type Transcript {
   hold: Int,
   last_number: Int = 0,
   ignores_undo: Bool = false,
+  caught_up_to: Int = 0,
   told: List<Note> = [],
   back: List<Note> = [],
   margin: Int = 0,
@@ -157,37 +147,53 @@ fn Transcript.write(edit self, when: Model, news: Str) {
   @text.add("[{clock_text(when)}] {news}.{lead} Ba {home}, Nadi {away}.\n")
 }
 
-// Tells followers whatever they don't know yet about the match up to this second.
+// Tells followers whatever they don't know yet about what had been typed by this second.
 fn Transcript.catch_up(edit self, horizon: Int) {
   model = @model
-  served = model.returned_cards(horizon)
-  for card in @back.filter(card => not served.has(card.number)) {
-    @write(at_second(model, horizon), "CORRECTION: {carded_player(card)} is still in the sin bin")
-  }
-
-  @back.retain(card => served.has(card.number))
-  for second in 0..=horizon {
-    for card in model.notes {
-      if served.has(card.number) and not @back.has(card) and model.has_served(card, second) {
-        @back.push(card)
-        before_any_whistle = Model { ..at_second(model, second - 1), now: second }
-        if @told.any(note => note.second >= second) {
-          news =
-            "{carded_player(card)} came back from the sin bin ({clock_text(before_any_whistle)})"
-          @write(at_second(model, horizon), "Late entry: {news}")
-        } else {
-          @write(before_any_whistle, "{carded_player(card)} is back from the sin bin")
-        }
-      }
-    }
-
+  for second in @caught_up_to..=horizon {
+    @caught_up_to = second
+    @settle_returns(Model { ..model, notes: @told, now: second })
     for note in model.notes {
       if note.second == second and not @told.has(note) {
+        @take_back_returns(as_of(model, note))
         @told.push(note)
         @write(as_of(model, note), story(model, note))
+        @settle_returns(Model { ..model, notes: @told, now: second })
       }
     }
   }
+}
+
+fn Transcript.take_back_returns(edit self, known: Model) {
+  early = @back.filter(card => not known.has_served(card))
+  for card in early {
+    @write(known, "CORRECTION: {carded_player(card)} is still in the sin bin")
+  }
+
+  @back.retain(card => not early.has(card))
+}
+
+// Makes the returns agree with the match as followers know it.
+fn Transcript.settle_returns(edit self, known: Model) {
+  @take_back_returns(known)
+  served = known.returned_cards()
+  for card in known.notes.filter(card => served.has(card.number) and not @back.has(card)) {
+    @back.push(card)
+    ended = end_of_sin_bin(known, card)
+    if known.notes.any(note => as_of(known, note).has_served(card)) {
+      news = "{carded_player(card)} came back from the sin bin ({clock_text(ended)})"
+      @write(known, "Late entry: {news}")
+    } else {
+      @write(ended, "{carded_player(card)} is back from the sin bin")
+    }
+  }
+}
+
+// The match at the second when a card had been served, before any whistle in that second.
+fn end_of_sin_bin(model: Model, card: Note) -> Model {
+  var then = Model { ..model, now: 0 }
+  while not then.has_served(card) { then.now += 1 }
+  Model { ..then, notes: model.notes.filter(note => note.moment() < then.now) }
 }
 
 // Returns false if the undo is refused.
@@ -214,7 +220,7 @@ fn Transcript.amend(edit self, number: Int, meant: Event) -> Bool {
   if wrong.is_empty() { return true }
 
   @told = model.notes.filter(note => @told.any(known => known.number == note.number))
-  served = model.returned_cards(model.now - @hold)
+  served = at_second(model, model.now - @hold).returned_cards()
   @back.retain(card => not wrong.has(card) and served.has(card.number))
   parts = wrong.map(note => match model.notes.first_where(other => other.number == note.number) {
     some(right) => "{cited(before, note)} should read \"{title(model, right)}\""
@@ -242,6 +248,10 @@ fn Transcript.correct(edit self, words: Str) {
 
 // Makes up the scorer's next line. Returns its keys, and whether it's accepted.
 fn Transcript.type_line(edit self, edit rng: random.Rng) -> (Text, Bool) {
+  // A late S seldom meets a return by chance.
+  is_just_back = @model.returned_cards() != at_second(@model, @model.now - 4).returned_cards()
+  if is_just_back and rng.below(3) == 0 { return @type_entry(:whistle(:stop), ago: rng.below(8)) }
+
   match rng.below(27) {
     0 => ("B9T", false)
     1 => ("?", true)
@@ -272,12 +282,17 @@ fn Transcript.type_line(edit self, edit rng: random.Rng) -> (Text, Bool) {
         @model.random_event(edit rng)
       }
 
-      if not @model.allows(event) { return (keys_for(event), false) }
-      @last_number += 1
-      @model.notes.push(Note { number: @last_number, second: @model.now, event })
-      (keys_for(event), true)
+      @type_entry(event, @model.random_ago(event, edit rng))
     }
   }
+}
+
+fn Transcript.type_entry(edit self, event: Event, ago: Int) -> (Text, Bool) {
+  keys = if ago == 0 { keys_for(event) } else { "{keys_for(event)}-{ago}" }
+  if not @model.allows(event, ago) { return (keys, false) }
+  @last_number += 1
+  @model.notes.push(Note { number: @last_number, second: @model.now, event, ago })
+  (keys, true)
 }
 
 // `published` is all that followers have once the line has been typed.
@@ -300,6 +315,10 @@ fn random_script(seed: u32, hold: Int, sin_bin_seconds: Int) -> Script {
   transcript.catch_up(transcript.model.now)
   Script { steps, published_at_end: transcript.text }
 }
+
+// A live script begins this long after the program. It's under a second, so that a late key can go
+// back to the script's second 0 and no further.
+const start_up = 900ms
 
 type SinBinSeconds = Int where 1 <= it <= 15
 
@@ -349,7 +368,7 @@ test "a live match prints the transcript as it goes" (
   script = random_script(seed, hold, sin_bin)
   scenarios.run(main.main, autostart: false, files: [("match", match_file(sin_bin))], () => {
     process = start_command("match --hold {hold}s")
-    wait(1s)
+    wait(start_up)
     var elapsed = 0s
     for steps in script.steps.chunks_by(step => step.second) {
       wait(1s * steps[0].second - elapsed)
@@ -396,7 +415,7 @@ test "however a match is cut off, followers get every line that was typed in ful
 }
 
 fn type_script(process: HostProcess, script: Script, has_times: Bool) {
-  wait(1s)
+  wait(start_up)
   var second = 0
   for step in script.steps {
     wait(1s * (step.second - second))
