@@ -51,3 +51,16 @@ awk 'BEGIN {
 test "$(grep -c 'should read .*, and .* should read' updates)" = 4999
 test "$(wc -l < updates)" -eq $((2500 * 4 + 1))
 test "$(tail -n 1 updates)" = "[Full time] The match is over. Ba win. Ba 17493, Nadi 7."
+
+# In each minute, play stops at :10 and resumes at :40, and both keys are typed late. The sin bin
+# seems to end during the fourth stoppage, and really ends after its restart.
+awk 'BEGIN {
+  print "0:05 K-5\n0:05 A1Y"
+  for (m = 0; m < 3333; m++) print m ":40 S-30\n" m ":45 B1T\n" m ":50 G-10"
+}' > keys
+
+"$PROGRAM" match --replay < keys > updates 2> notes
+test "$(wc -l < updates)" -eq $((3333 * 3 + 5))
+test "$(grep 'CORRECTION' updates)" = \
+  "[1st half, 1:40] CORRECTION: Jone (Ba) is still in the sin bin. Ba 0, Nadi 15."
+test "$(tail -n 1 updates)" = "[1st half, 1666:10] Play resumes. Ba 0, Nadi 16665."
