@@ -2,8 +2,8 @@
 // anything that's undone within that time leaves no trace.
 import ./clock { MatchClock }
 import ./scoresheet {
-  Change, Entry, Event, Player, Score, Scoresheet, is_over, playing_time, playing_time_grows,
-  says_the_same,
+  Change, Entry, Event, Player, Score, Scoresheet, is_over, latest_entry_has_clock,
+  next_entry_has_clock, playing_time, says_the_same,
 }
 import ./setup { Side }
 
@@ -71,9 +71,43 @@ spec fn is_cut_short(sin_bin: SinBin, entries: [Entry]) -> Bool {
   }
 }
 
-// Whether this much had really been played by the moment whose wait is just over.
+// The real time that the feed has got to: the moment whose wait is just over, or when the next
+// entry was typed if that's earlier.
+spec fn Feed.horizon(self) -> Duration {
+  next = @sheet.entries.first_where(entry => entry.number > @published) else return @now - @hold
+  min(next.typed_at, @now - @hold)
+}
+
+// Whether this much had been played by then, going by the published whistles alone.
 spec fn Feed.has_reached(self, played: Duration) -> Bool {
-  played.micros() <= playing_time(@sheet.entries, @now - @hold)
+  played.micros() <= playing_time(@sheet.entries, @published, @horizon())
+}
+
+spec fn Feed.is_next(self, entry: Entry) -> Bool {
+  entry.number > @published
+    and every other in @sheet.entries { not (@published < other.number < entry.number) }
+}
+
+spec fn Feed.is_late_stop_next(self, entry: Entry) -> Bool {
+  @is_next(entry) and entry.event is :whistle(:stop) and entry.happened_at < entry.typed_at
+}
+
+// Whether this is a late S that's the next entry to be published, and makes a return early.
+spec fn Feed.will_take_back(self, stop: Entry, sin_bin: SinBin) -> Bool {
+  @is_late_stop_next(stop) and stop.clock.played < sin_bin.ends
+}
+
+// Whether this is a published yellow card with no return yet, and no published sending-off within
+// it.
+spec fn Feed.owes_return(self, card: Entry) -> Bool {
+  card.number <= @published
+    and card.event is :card(player, :yellow)
+    and not (any sin_bin in @announced_returns { sin_bin.card == card.number })
+    and not any other in @sheet.entries {
+      other.number <= @published
+        and is_sending_off(other, player)
+        and other.clock.played < card.clock.played + @sheet.sin_bin
+    }
 }
 
 // Followers have every entry that has had its wait, and just the returns that have happened.
@@ -83,16 +117,7 @@ pub spec fn Feed.is_up_to_date(self) -> Bool {
   })
     and (every sin_bin in @announced_returns { @has_reached(sin_bin.ends) })
     and every card in @sheet.entries {
-      if card.number <= @published
-          and card.event is :card(player, :yellow)
-          and @has_reached(card.clock.played + @sheet.sin_bin) {
-        (any sin_bin in @announced_returns { sin_bin.card == card.number })
-          or any other in @sheet.entries {
-            other.number <= @published
-              and is_sending_off(other, player)
-              and other.clock.played < card.clock.played + @sheet.sin_bin
-          }
-      }
+      if @owes_return(card) { not @has_reached(card.clock.played + @sheet.sin_bin) }
     }
 }
 
@@ -179,22 +204,38 @@ pub fn Feed.next_update(edit self) -> Update? {
       }
   }
 
-  // Nobody returns who was sent off while in the sin bin. Once followers know that a player is off
-  // for good, an earlier return can only be a late entry.
+  // No return gets ahead of an entry with an earlier clock, unless a late S that followers don't
+  // have yet has set the clock back.
+  claim if result is some(update) and return_in(update) is some((sin_bin, _)) {
+    (any stop in @sheet.entries { @will_take_back(stop, sin_bin) })
+      or every entry in @sheet.entries {
+        if entry.number > @published { entry.clock.played >= sin_bin.ends }
+      }
+  }
+
+  // Once followers know that a player is off for good, there's no return unless the sin bin had
+  // ended first, and then only as a late entry.
   claim if result is some(update) and return_in(update) is some((sin_bin, _)) {
     every entry in @sheet.entries {
-      if is_sending_off(entry, sin_bin.player) {
-        entry.clock.played >= sin_bin.ends
-          and (entry.number > @published or update.news is :returned_earlier(_, _))
+      if entry.number <= @published and is_sending_off(entry, sin_bin.player) {
+        entry.clock.played >= sin_bin.ends and update.news is :returned_earlier(_, _)
       }
     }
   }
 
-  // A return is taken back only if the match, as far as followers have it, hasn't got that far.
+  // A return is taken back only if the match, as far as followers have it, hasn't got that far, or
+  // for a late S that has had its wait. It then has that entry's clock.
   claim if result is some(update) and update.news is :return_withdrawn(sin_bin) {
-    not @has_reached(sin_bin.ends) or any entry in @sheet.entries {
-      entry.number > @published and entry.clock.played < sin_bin.ends
+    not @has_reached(sin_bin.ends) or any stop in @sheet.entries {
+      @will_take_back(stop, sin_bin)
+        and stop.typed_at <= @now - @hold
+        and update.clock.played == stop.clock.played
     }
+  }
+
+  // An entry isn't published until every return that's later than its clock has been taken back.
+  claim if result is some(update) and update.news is :happened(entry) {
+    every sin_bin in @announced_returns { sin_bin.ends <= entry.clock.played }
   }
 
   // The announced returns are what followers were told, and none is told twice.
@@ -238,6 +279,11 @@ fn Feed.next_news(self) -> (MatchClock, News)? {
   }
 
   entry = try @next_ready_entry()
+  prove if entry.event is :whistle(:stop) {
+    is_over(@sheet.entries, entry.number) == is_over(@sheet.entries, @published)
+  }
+
+  prove if entry.clock.played < clock.played { @is_current(entry.clock) }
   if @return_after(entry.clock) is some(early) { return (entry.clock, :return_withdrawn(early)) }
   (entry.clock, :happened(entry))
 }
@@ -369,37 +415,57 @@ fn SinBin.is_ruled_out_by(self, entry: Entry) -> Bool {
   entry.event.sends_off(@player) and entry.clock.played < @ends
 }
 
-fn Feed.score(self) -> Score { @sheet.score_through(@published) }
+fn Feed.score(self) -> Score {
+  claim @adds_up_to(result)
+
+  @sheet.score_through(@published)
+}
 
 // How far the feed has got. It doesn't pass an entry until that has been published, and a late
 // whistle doesn't move it before its own line or corrections.
 fn Feed.clock_for_followers(self) -> MatchClock {
   claim @has_reached(result.played) and @is_current(result)
-  claim every entry in @sheet.entries {
+  claim result.played.micros() == playing_time(@sheet.entries, @published, @horizon())
+    or any stop in @sheet.entries {
+      @is_late_stop_next(stop)
+        and stop.typed_at <= @now - @hold
+        and result.played == stop.clock.played
+    }
+
+  claim (any stop in @sheet.entries { @is_late_stop_next(stop) }) or every entry in @sheet.entries {
     if entry.number > @published { result.played <= entry.clock.played }
   }
 
+  latest = @sheet.entries.last_where(entry => @is_published(entry)) else return MatchClock {}
+  proof latest_entry_has_clock(@sheet, latest, @published, @horizon())
   prove every entry in @sheet.entries {
-    if entry.typed_at <= @now - @hold { @has_reached(entry.clock.played) }
-  } by {
-    playing_time_grows(@sheet.entries, entry.typed_at, @now - @hold)
-  }
-
-  prove every entry in @sheet.entries {
-    if entry.typed_at > @now - @hold {
-      playing_time(@sheet.entries, @now - @hold) <= entry.clock.played.micros()
+    if @is_next(entry) {
+      entry.clock.played == latest.clock_at(entry.happened_at).played
+        and (latest.clock.phase is not :running
+          or entry.event is not :whistle(:kick_off | :restart))
     }
   } by {
-    playing_time_grows(@sheet.entries, @now - @hold, entry.typed_at)
+    next_entry_has_clock(@sheet, latest, entry)
   }
 
-  latest = @sheet.entries.last_where(entry => @is_published(entry)) else return MatchClock {}
   next = @next_ready_entry() else return latest.clock_at(@now - @hold)
   latest.clock_at(if @set_back_by == next.number { next.happened_at } else { next.typed_at })
 }
 
 // All sin bins are the same length, so the earliest card is the first to end.
 fn Feed.next_return(self) -> SinBin? {
+  claim if result is some(first) {
+    any card in @sheet.entries {
+      @owes_return(card) and is_sin_bin_of(first, card, @sheet.sin_bin)
+    }
+  }
+
+  claim every card in @sheet.entries {
+    if @owes_return(card) {
+      result is some(first) and first.ends <= card.clock.played + @sheet.sin_bin
+    }
+  }
+
   for entry in @sheet.entries {
     if @is_published(entry)
         and entry.event is :card(player, :yellow)
@@ -415,6 +481,13 @@ fn Feed.next_return(self) -> SinBin? {
 }
 
 fn Feed.next_ready_entry(self) -> Entry? {
+  claim match result {
+    some(next) => @sheet.entries.has(next) and @is_next(next) and next.typed_at <= @now - @hold
+    none => every entry in @sheet.entries {
+      entry.number <= @published or entry.typed_at > @now - @hold
+    }
+  }
+
   entry = try @sheet.entries.first_where(entry => not @is_published(entry))
   if entry.typed_at <= @now - @hold { entry } else { none }
 }

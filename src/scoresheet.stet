@@ -95,10 +95,22 @@ pub type Scoresheet {
   // No undo or amendment leaves an entry that the cards before it would have ruled out.
   claim every entry in @entries { obeys_cards(entry, @entries, @sin_bin) }
 
-  // An entry's clock has the time that was really played, whatever has been undone since.
-  claim every entry in @entries { entry.typed_at >= 0s }
+  // Only a K, an S or a G is late, and nothing happens before a whistle that was typed earlier.
   claim every entry in @entries {
-    entry.clock.played.micros() == playing_time(@entries, entry.typed_at)
+    0s <= entry.happened_at <= entry.typed_at
+      and (entry.happened_at == entry.typed_at
+        or entry.event is :whistle(:kick_off | :stop | :restart))
+  }
+
+  claim every a in @entries {
+    every b in @entries {
+      if a.number < b.number and a.event is :whistle(_) { a.happened_at <= b.happened_at }
+    }
+  }
+
+  // An entry's clock has the time that the whistles up to it give, whatever has been undone since.
+  claim every entry in @entries {
+    entry.clock.played.micros() == playing_time(@entries, entry.number, entry.happened_at)
   }
 
   claim every entry in @entries {
@@ -109,6 +121,11 @@ pub type Scoresheet {
     every b in @entries {
       if a.number < b.number { a.clock.played <= b.clock.played }
     }
+  }
+
+  // A K or a G never comes while the clock is running.
+  claim every entry in @entries {
+    if entry.event is :whistle(:kick_off | :restart) { not is_in_play(@entries, entry.number - 1) }
   }
 
   // Nothing comes before the first kick-off, and it's full time just while the match is over.
@@ -213,24 +230,36 @@ pub spec fn is_over(entries: [Entry], number: Int) -> Bool {
   }
 }
 
-// The microseconds of play up to a time: all the real time from each kick-off or restart to the
-// next whistle. It doesn't read the entries' clocks, since it's what they're judged by.
-pub spec fn playing_time(entries: [Entry], time: Duration) -> Int {
+// The microseconds of play up to a time, going by the entries up to this number: all the real time
+// from each kick-off or restart to the next whistle. It doesn't read when a whistle was typed, so a
+// late one counts as the plain key would have. Nor does it read the clocks, which are judged by it.
+pub spec fn playing_time(entries: [Entry], number: Int, time: Duration) -> Int {
   claim 0 <= result
-  claim if time >= 0s and every entry in entries { entry.typed_at >= 0s } {
+  claim if every entry in entries { entry.number > number } { result == 0 }
+  claim if time >= 0s and every entry in entries { entry.happened_at >= 0s } {
     result <= time.micros()
   }
 
   last = entries.last() else return 0
   earlier = entries[..entries.size - 1]
-  if last.event is not :whistle(_) or last.typed_at > time { return playing_time(earlier, time) }
+  if last.event is not :whistle(_) or last.number > number or last.happened_at > time {
+    return playing_time(earlier, number, time)
+  }
+
   since = if last.event is :whistle(:kick_off | :restart) {
-    time.micros() - last.typed_at.micros()
+    time.micros() - last.happened_at.micros()
   } else {
     0
   }
 
-  playing_time(earlier, last.typed_at) + since
+  playing_time(earlier, number, last.happened_at) + since
+}
+
+// Whether a time is no earlier than any whistle up to the entry with this number.
+spec fn follows_whistles(entries: [Entry], number: Int, time: Duration) -> Bool {
+  time >= 0s and every entry in entries {
+    if entry.number <= number and entry.event is :whistle(_) { entry.happened_at <= time }
+  }
 }
 
 // Whether the latest whistle, up to the entry with this number, was a kick-off or a restart.
@@ -276,14 +305,14 @@ fn Scoresheet.points_through(self, number: Int, side: Side) -> Int {
 
 // The clock at a time that's no earlier than the latest whistle.
 pub fn Scoresheet.clock_at(self, time: Duration) -> MatchClock {
-  claim result.played.micros() == playing_time(@entries, time)
+  claim if follows_whistles(@entries, @last_number, time) {
+    result.played.micros() == playing_time(@entries, @last_number, time)
+  }
+
   claim (result.phase is :running) == is_in_play(@entries, @last_number)
 
   entry = @entries.last() else return MatchClock {}
-
-  proof between_entries(@entries, entry.number, entry.typed_at, time)
-  proof in_play_after_all(@entries, entry.number, @last_number)
-
+  proof latest_entry_has_clock(self, entry, @last_number, time)
   entry.clock_at(time)
 }
 
@@ -299,15 +328,15 @@ pub fn Scoresheet.clock_when_played(self, number: Int, played: Duration) -> Matc
 
   // A time that ends on a whistle belongs to the play before the whistle.
   claim every time: Duration {
-    if playing_time(@entries, time) >= played.micros() { result.phase is :running }
+    if playing_time(@entries, number, time) >= played.micros() { result.phase is :running }
   }
 
   entry = @entries.last_where(entry => entry.number <= number and entry.clock.played < played)
     else panic("play has begun")
   prove every time: Duration {
-    if playing_time(@entries, time) >= played.micros() { entry.clock.phase is :running }
+    if playing_time(@entries, number, time) >= played.micros() { entry.clock.phase is :running }
   } by {
-    reached_in_play(self, entry, played, time)
+    reached_in_play(self, entry, number, played, time)
   }
 
   MatchClock { ..entry.clock, played }
@@ -323,7 +352,26 @@ pub fn Scoresheet.record(edit self, event: Event, now: Duration, ago: Duration =
     @entries == old @entries + [result] and result.number == old @last_number + 1
   }
 
-  claim if succeeds { result.typed_at == now }
+  claim if succeeds { result.typed_at == now and result.happened_at == now - ago }
+
+  // No whistle, late or not, changes the score.
+  claim if event is :whistle(_) {
+    @score_through(@last_number) == (old self).score_through(@last_number)
+  }
+
+  // A late whistle is accepted just when the plain key would be, unless it goes back past the
+  // start, another whistle or an entry's clock.
+  claim if ago > 0s and event is :whistle(whistle) {
+    succeeds
+      == ((old self).clock_at(now).after_whistle(whistle) is not none
+        and follows_whistles(old @entries, old @last_number, now - ago)
+        and every entry in old @entries {
+          entry.clock.played.micros() <= playing_time(old @entries, old @last_number, now - ago)
+        })
+  }
+
+  // A score or a card is never in the way of a late K or G.
+  claim if fails Refusal.behind_entry(_) { event is :whistle(:stop) }
 
   // What's recorded is what was typed, except that the sheet decides which yellow card it is, and
   // whether an H reopens the match.
@@ -362,7 +410,7 @@ pub fn Scoresheet.record(edit self, event: Event, now: Duration, ago: Duration =
   // latest half, and K from there to the next.
   claim if (old @entries).last() is some(latest) {
     if latest.clock.phase is :interval {
-      if event is :whistle(:kick_off) { succeeds }
+      if event is :whistle(:kick_off) and ago == 0s { succeeds }
     } else if event is :whistle(:end_half) {
       succeeds and result.clock.phase is :interval and result.clock.half == latest.clock.half
     }
@@ -402,7 +450,7 @@ pub fn Scoresheet.record(edit self, event: Event, now: Duration, ago: Duration =
     converts,
   }
 
-  proof in_play_after_all(@entries, @last_number, entry.number)
+  proof same_entries(@entries, @last_number, entry.number, happened_at)
   prove every other in @entries { other.clock.played <= clock.played }
 
   @last_number = entry.number
@@ -509,14 +557,18 @@ pub fn Scoresheet.undo(edit self, number: Int) -> List<Entry> {
 
   removed = @entries.filter(entry => entry.falls_with(number))
   spec before = @entries
+  proof undo_keeps_order(before, number)
   @entries.retain(entry => not entry.falls_with(number))
   prove every entry in @entries {
-    playing_time(@entries, entry.typed_at) == playing_time(before, entry.typed_at)
+    playing_time(@entries, entry.number, entry.happened_at)
+        == playing_time(before, entry.number, entry.happened_at)
       and is_in_play(@entries, entry.number) == is_in_play(before, entry.number)
+      and is_in_play(@entries, entry.number - 1) == is_in_play(before, entry.number - 1)
       and is_over(@entries, entry.number) == is_over(before, entry.number)
   } by {
-    undo_keeps_playing_time(before, number, entry.typed_at)
+    undo_keeps_playing_time(before, number, entry.number, entry.happened_at)
     undo_keeps_in_play(before, number, entry.number)
+    undo_keeps_in_play(before, number, entry.number - 1)
     undo_keeps_over(before, number, entry.number)
   }
 

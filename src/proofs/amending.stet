@@ -32,13 +32,19 @@ proof fn amendment_keeps_order(entries: [Entry], replacement: Entry) {
   }
 }
 
-proof fn amendment_keeps_playing_time(entries: [Entry], replacement: Entry, time: Duration) {
+proof fn amendment_keeps_playing_time(
+  entries: [Entry],
+  replacement: Entry,
+  number: Int,
+  time: Duration,
+) {
   require takes_place(entries, replacement)
-  claim playing_time(with_amendment(entries, replacement), time) == playing_time(entries, time)
+  claim playing_time(with_amendment(entries, replacement), number, time)
+    == playing_time(entries, number, time)
 
   if entries.last() is some(last) {
-    amendment_keeps_playing_time(entries[..entries.size - 1], replacement, time)
-    amendment_keeps_playing_time(entries[..entries.size - 1], replacement, last.typed_at)
+    amendment_keeps_playing_time(entries[..entries.size - 1], replacement, number, time)
+    amendment_keeps_playing_time(entries[..entries.size - 1], replacement, number, last.happened_at)
   }
 }
 
@@ -76,12 +82,14 @@ proof fn amendment_keeps_clocks(sheet: Scoresheet, replacement: Entry) {
   }
 
   claim every entry in amended {
-    entry.clock.played.micros() == playing_time(amended, entry.typed_at)
+    entry.clock.played.micros() == playing_time(amended, entry.number, entry.happened_at)
       and (entry.clock.phase is :running) == is_in_play(amended, entry.number)
+      and is_in_play(amended, entry.number - 1) == is_in_play(sheet.entries, entry.number - 1)
       and entry.clock.half == amended.count(other => is_kick_off_by(other, entry.number))
   } by {
-    amendment_keeps_playing_time(sheet.entries, replacement, entry.typed_at)
+    amendment_keeps_playing_time(sheet.entries, replacement, entry.number, entry.happened_at)
     amendment_keeps_phase(sheet.entries, replacement, entry.number)
+    amendment_keeps_phase(sheet.entries, replacement, entry.number - 1)
   }
 }
 
