@@ -95,21 +95,28 @@ Proved, for any entries, undos, amendments, wait and sin bin:
   and names the right team. Its playing time is no earlier than any of those entries'.
 - **Full time.** A line gives the result just when followers have a standing `F`, and no standing
   reopening after it. `H` at full time is always accepted, as one entry that scores nothing, and leads
-  to the break after the latest half, where `K` is always accepted. From a standing `F` up to the next
-  kick-off, no playing time is added, and so no sin bin is served.
+  to the break after the latest half, where a plain `K` is always accepted. From a standing `F` up to the
+  next kick-off, no playing time is added, and so no sin bin is served.
 - **Accepting a score.** After the kick-off, a player who has had no card can always score, and can
   convert the team's try if that's the latest entry.
 - **Conversions.** Every standing conversion has an earlier, standing try by the same team, with no
   other score or kick-off between. No try has two.
 - **The clock.** An entry's playing time is the real time from each standing kick-off or restart to
-  the next whistle, added up. Its half is the number of kick-offs so far, and counts from the latest.
+  the next whistle, added up, leaving out any whistle that was typed after the entry. Its half is the
+  number of kick-offs so far, and counts from the latest.
+- **A late `K`, `S` or `G`.** The clock counts from its moment, as it would for the plain key typed then.
+  It changes no score and no earlier entry. It's accepted just when the plain key would be, unless it
+  goes back past the start or a standing whistle, or is an `S` that goes back past a standing entry's
+  clock.
 - **The sin bin.** A score is never recorded for a player who has been sent off, or who has yet to
   serve the whole sin bin in playing time. The length that followers read is the one that's timed.
   A yellow card is for good just when the player already has one.
-- **Returns.** Each served yellow card gets one return, with the playing time at which it was served,
-  unless the player was sent off first. Nobody is announced as back before then. Once followers have
-  been told of a sending-off, an earlier return can only come as a late entry. A return that an undo
-  makes early is taken back.
+- **Returns.** These go by the whistles that have been published. Each served yellow card gets one
+  return, with the playing time at which it was served, unless the player was sent off first. Nobody is
+  announced as back before then. So while a late `S` is waiting, a return can go out that the `S`, or a
+  sending-off after it, makes untrue. That's taken back before the line for the `S`, once its wait is
+  over and with its playing time. A return that an undo makes early is taken back too. Once followers
+  have been told of a sending-off, an earlier return can only come as a late entry.
 - **The wait.** An entry is published only after the wait that `--hold` gives, in order, and at most
   once. Whenever the time moves on or a line is entered, everything that's due is published. The end
   of the input ends the wait: every standing entry is then published, and no playing time is added.
@@ -135,12 +142,14 @@ score, the lead or result, and where the sin bin's length comes from.
 Tested against a slow model, on random matches in whole seconds, through the desk, a replay and a live
 run: every line that followers get, word for word, and when it comes. That includes the names, how a
 time is written, the half of a return, the words and the clock of a correction, which entries, undos
-and amendments are accepted, and when a plain `U` undoes nothing. The same matches are run with a slow
-reader of the updates, and are cut off by each signal and by a failed read.
+and amendments are accepted, when a plain `U` undoes nothing, and that a late key that's waiting
+changes no line. The same matches are run with a slow reader of the updates, and are cut off by each
+signal and by a failed read.
 
 Tested by examples: mistakes in the files and the keystrokes, the scorer's notes, which entry a
 refused amendment names, exit codes, a simulated sleep of the computer, and matches of 10,000 lines.
 
 Checked at run time: that time never goes backward, that the wait isn't negative, that the sin bin is
 above zero, that a return follows a kick-off, that a shirt number that's printed is in the squad, that
-an amendment is to a score or a card, and that no sum overflows.
+an amendment is to a score or a card, that only a `K`, an `S` or a `G` is late, and that no sum
+overflows.
