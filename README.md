@@ -89,10 +89,11 @@ tournament, but one file will do:
     3 Nemani Tabua
 
 ## What's proved, and what's tested
-Proved, for any entries, undos, amendments, wait and sin bin:
+An entry *stands* until it's undone, and a *whistle* is a `K`, `S`, `G`, `H` or `F`. These are proved,
+for any entries, undos and amendments, and any length of wait or sin bin:
 - **The score.** An update's score is the sum of the published scoring entries that still stand, and
-  its line ends with each team's name and points. It mentions the lead just when that has changed,
-  and names the right team. Its playing time is no earlier than any of those entries'.
+  its line ends with each team's name and points. Except at full time, it mentions the lead just when
+  that has changed, and names the right team. Its playing time is no earlier than any of those entries'.
 - **Full time.** A line gives the result just when followers have a standing `F`, and no standing
   reopening after it. `H` at full time is always accepted, as one entry that scores nothing, and leads
   to the break after the latest half, where a plain `K` is always accepted. From a standing `F` up to the
@@ -101,22 +102,28 @@ Proved, for any entries, undos, amendments, wait and sin bin:
   convert the team's try if that's the latest entry.
 - **Conversions.** Every standing conversion has an earlier, standing try by the same team, with no
   other score or kick-off between. No try has two.
-- **The clock.** An entry's playing time is the real time from each standing kick-off or restart to
-  the next whistle, added up, leaving out any whistle that was typed after the entry. Its half is the
-  number of kick-offs so far, and counts from the latest.
+- **The clock.** Playing time is the real time from each kick-off or restart to the next whistle, added
+  up. An entry's clock goes by the standing whistles that were typed up to it. Its half is the number
+  of kick-offs so far, and its time counts from the latest one.
 - **A late `K`, `S` or `G`.** The clock counts from its moment, as it would for the plain key typed then.
   It changes no score and no earlier entry. It's accepted just when the plain key would be, unless it
   goes back past the start or a standing whistle, or is an `S` that goes back past a standing entry's
   clock.
-- **The sin bin.** A score is never recorded for a player who has been sent off, or who has yet to
-  serve the whole sin bin in playing time. The length that followers read is the one that's timed.
-  A yellow card is for good just when the player already has one.
-- **Returns.** These go by the whistles that have been published. Each served yellow card gets one
-  return, with the playing time at which it was served, unless the player was sent off first. Nobody is
-  announced as back before then. So while a late `S` is waiting, a return can go out that the `S`, or a
-  sending-off after it, makes untrue. That's taken back before the line for the `S`, once its wait is
-  over and with its playing time. A return that an undo makes early is taken back too. Once followers
-  have been told of a sending-off, an earlier return can only come as a late entry.
+- **The sin bin.** A score is never recorded for a player who has been sent off or is still in the sin
+  bin. The length that followers read is the one that's timed. A yellow card is for good just when the
+  player already has one.
+
+  A sin bin runs on playing time, from the card's match clock. If the card is typed while a `G` or a `K`
+  is forgotten, the late key counts play from before the card as served, and can end the sin bin at once.
+- **Returns.** A player is announced as back once the sin bin is served, and never before, going by the
+  published whistles. The return has the playing time at which the sin bin ended. If a late `S` or an
+  undo then makes it early, it's taken back, and for an `S` that comes before its line. Once followers
+  know that a player is sent off, they get a return only if the sin bin had ended first, and only as a
+  late entry.
+
+  A return shouldn't be repeated unless a correction has covered it. That's proved except after an
+  amendment, if the player then has a red card within that sin bin. There it can fail: while a late `S`
+  is waiting, amending a waiting entry to that red card repeats the return (see REVIEWS.md).
 - **The wait.** An entry is published only after the wait that `--hold` gives, in order, and at most
   once. Whenever the time moves on or a line is entered, everything that's due is published. The end
   of the input ends the wait: every standing entry is then published, and no playing time is added.
@@ -129,22 +136,20 @@ Proved, for any entries, undos, amendments, wait and sin bin:
   for every entry, and nobody has a yellow card while in the sin bin, or any card once sent off. A
   score can always be given to a teammate who has had no card.
 - **An amendment's correction.** A published entry never changes without a correction that has it as
-  it was and as it is. A correction names only published entries that changed. No return that's still
-  true is announced again.
-- **Printing.** The desk puts each of these updates and corrections into its queue, once. Standard
-  output gets the updates that are taken from the queue, in order, and nothing else.
+  it was and as it is. A correction names only published entries that changed.
+- **Printing.** Each update and correction is queued for printing once. Standard output gets the updates
+  that are taken from that queue, in order, and nothing else. That none is lost or held up in the queue
+  is only tested.
 
-The proofs start from a setup and keystrokes that have been read, and from the time that the desk is
-given. They don't say which other entries, undos and amendments are accepted, that the rest of the desk
-leaves its queue alone, or that the queue is taken promptly. Of a line's words, they cover only the
-score, the lead or result, and where the sin bin's length comes from.
+Reading the files, the keys and the computer's clock is only tested. So is whether an entry, an undo or
+an amendment is accepted, where the list above doesn't say. Of a line's words, the proofs cover only the
+score, the lead or result, and which length is given for the sin bin.
 
-Tested against a slow model, on random matches in whole seconds, through the desk, a replay and a live
-run: every line that followers get, word for word, and when it comes. That includes the names, how a
-time is written, the half of a return, the words and the clock of a correction, which entries, undos
-and amendments are accepted, when a plain `U` undoes nothing, and that a late key that's waiting
-changes no line. The same matches are run with a slow reader of the updates, and are cut off by each
-signal and by a failed read.
+Tested against a slow model, on random matches in whole seconds, both replayed and live: every line
+that followers get, word for word, and when it comes. That includes the names, how a time is written,
+the half of a return, the words and the clock of a correction, which entries, undos and amendments are
+accepted, when a plain `U` undoes nothing, and that a late key that's waiting changes no line. The same
+matches are run with a slow reader of the updates, and are cut off by each signal and by a failed read.
 
 Tested by examples: mistakes in the files and the keystrokes, the scorer's notes, which entry a
 refused amendment names, exit codes, a simulated sleep of the computer, and matches of 10,000 lines.
