@@ -689,3 +689,38 @@ test "a live kick-off can go back only to when the program started" with scenari
     expect process.stdout().starts_with(kick_off + "[1st half, 0:20] Penalty goal")
   })
 }
+
+test "a kick-off that went before a try was typed leaves it its conversion" with scenarios {
+  with_tool(() => {
+    keys = "0:00 K\n7:00 H\n9:30 N7T\n9:35 K-35\n9:55 N10C\n10:30 U3\n"
+    result = run_command("match --replay", input: keys)
+    expect result.exit_code == 0
+    expect result.stdout.lines() == [
+      "[1st half, 0:00] 1st half kicks off. Namatakula 0, Votua 0.",
+      "[Half-time] 1st half is over. Namatakula 0, Votua 0.",
+      "[Half-time] Late entry: Try by Waisea Koroi (Namatakula). Namatakula take the lead. Namatakula 5, Votua 0.",
+      "[2nd half, 0:00] 2nd half kicks off. Namatakula 5, Votua 0.",
+      "[2nd half, 0:55] Conversion by Semi Waqa (Namatakula). Namatakula 7, Votua 0.",
+      `[2nd half, 1:25] CORRECTION: please disregard "Try by Waisea Koroi (Namatakula)" (Half-time) and "Conversion by Semi Waqa (Namatakula)" (2nd half, 0:55). The scores are level. Namatakula 0, Votua 0.`,
+    ]
+  })
+}
+
+test "a kick-off at the very moment of a try ends its chance, and one a second before doesn't"
+    with scenarios {
+  with_tool(() => {
+    keys = "0:00 K\n7:00 H\n9:00 N7T\n9:35 K-35\n9:36 N10C\n9:37 U4\n9:38 K-39\n9:55 N10C\n"
+      + "10:00 N10C\n10:20 3=V3T\n"
+    result = run_command("match --replay", input: keys)
+    expect result.exit_code == 1
+    expect result.stderr.contains("no try waiting")
+    expect result.stdout.lines() == [
+      "[1st half, 0:00] 1st half kicks off. Namatakula 0, Votua 0.",
+      "[Half-time] 1st half is over. Namatakula 0, Votua 0.",
+      "[Half-time] Late entry: Try by Waisea Koroi (Namatakula). Namatakula take the lead. Namatakula 5, Votua 0.",
+      "[2nd half, 0:00] 2nd half kicks off. Namatakula 5, Votua 0.",
+      "[2nd half, 0:56] Conversion by Semi Waqa (Namatakula). Namatakula 7, Votua 0.",
+      `[2nd half, 1:16] CORRECTION: "Try by Waisea Koroi (Namatakula)" (Half-time) should read "Try by Nemani Tabua (Votua)", and "Conversion by Semi Waqa (Namatakula)" (2nd half, 0:56) should read "Conversion for Votua". Votua lead. Namatakula 0, Votua 7.`,
+    ]
+  })
+}
