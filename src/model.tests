@@ -88,10 +88,11 @@ pub fn Model.allows(self, event: Event, ago: Int) -> Bool {
 }
 
 fn Model.is_kick_owed(self, side: Side) -> Bool {
-  var owed: Side? = none
+  var owed: Side? = none, scored_at = 0
   for note in @notes {
-    if note.event is :whistle(:kick_off) { owed = none }
+    if note.event is :whistle(:kick_off) and note.moment() >= scored_at { owed = none }
     if note.event is :score(scoring) {
+      scored_at = note.second
       owed = if scoring.method.kind is :convertible { scoring.side } else { none }
     }
   }

@@ -76,7 +76,9 @@ pub type Scoresheet {
 
   // No other score, and no kick-off, comes between a try and its conversion.
   claim every kick in @entries {
-    if kick.converts is some(number) { is_chance_open(@entries, number, kick.number) }
+    every touchdown in @entries {
+      if kick.converts == touchdown.number { is_chance_open(@entries, touchdown, kick.number) }
+    }
   }
 
   // No try is converted twice.
@@ -161,21 +163,32 @@ pub type Scoresheet {
     }
   }
 
-// Whether there's no score or kick-off between the entries with these numbers.
-spec fn is_chance_open(entries: [Entry], from: Int, to: Int) -> Bool {
+// Whether no score or kick-off comes between a try and the entry with this number. A kick-off that
+// went before the try was typed doesn't.
+spec fn is_chance_open(entries: [Entry], touchdown: Entry, number: Int) -> Bool {
   every entry in entries {
-    if from < entry.number < to { entry.event is not :score(_) | :whistle(:kick_off) }
+    if touchdown.number < entry.number < number {
+      entry.event is not :score(_)
+        and (entry.event is not :whistle(:kick_off) or entry.happened_at < touchdown.typed_at)
+    }
+  }
+}
+
+// Whether the entry with this number could convert a try by this team.
+spec fn has_try_waiting(entries: [Entry], side: Side, number: Int) -> Bool {
+  any touchdown in entries {
+    touchdown.number < number
+      and touchdown.event is :score(scoring)
+      and scoring.method.kind is :convertible
+      and scoring.side == side
+      and is_chance_open(entries, touchdown, number)
   }
 }
 
 // Whether this entry, if it's a conversion, has a try by its team to convert.
 spec fn has_its_try(entry: Entry, entries: [Entry]) -> Bool {
   :score(kick) = entry.event else return true
-  kick.method.kind is not :conversion or any touchdown in entries {
-    touchdown.number < entry.number
-      and touchdown.event.is_try_for(kick.side)
-      and is_chance_open(entries, touchdown.number, entry.number)
-  }
+  kick.method.kind is not :conversion or has_try_waiting(entries, kick.side, entry.number)
 }
 
 spec fn Event.names(self, player: Player) -> Bool {
@@ -391,13 +404,11 @@ pub fn Scoresheet.record(edit self, event: Event, now: Duration, ago: Duration =
   }
 
   // Once the match has begun, a player who has had no card can always score, and can always convert
-  // the team's try if that's the latest entry.
+  // the team's try until a score or a kick-off comes between.
   claim if event is :score(scoring)
-      and (old @entries).last() is some(latest)
+      and not (old @entries).is_empty()
       and (scoring.method.kind is not :conversion
-        or (latest.event is :score(touchdown)
-          and touchdown.method.kind is :convertible
-          and touchdown.side == scoring.side))
+        or has_try_waiting(old @entries, scoring.side, old @last_number + 1))
       and not any entry in old @entries {
         entry.event is :card(player, _)
           and player.side == scoring.side

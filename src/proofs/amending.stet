@@ -96,10 +96,11 @@ proof fn amendment_keeps_clocks(sheet: Scoresheet, replacement: Entry) {
 // Whether an entry's `converts` is what it should be.
 spec fn is_linked(entry: Entry, entries: [Entry]) -> Bool {
   if entry.event is :score(kick) and kick.method.kind is :conversion {
-    entry.converts is some(number)
-      and number < entry.number
-      and is_chance_open(entries, number, entry.number)
-      and any other in entries { other.number == number and other.event.is_try_for(kick.side) }
+    entry.converts is some(number) and number < entry.number and any other in entries {
+      other.number == number
+        and other.event.is_try_for(kick.side)
+        and is_chance_open(entries, other, entry.number)
+    }
   } else {
     entry.converts is none
   }
