@@ -44,8 +44,9 @@
   After a signal, the program gives up on updates that can't be written within five seconds.
 - The program reads ordinary lines, so the terminal's own keys still act. Ctrl-S freezes the scorer's
   notes, and entries that are typed before Ctrl-Q can get a late clock.
-- A conversion has to be the next scoring entry after its try, with no kick-off between. That goes by
-  the order of typing, even for a late K.
+- A conversion has to be the next scoring entry after its try, with no kick-off between. A late K
+  whose moment is before the try was typed isn't between them, but one at the very same moment is. The
+  try keeps its label.
 - Undoing a try also undoes its conversion.
 - Any standing score or card can be amended to any score or card. The amendment gets no number, and
   doesn't restart the entry's wait. One that changes nothing is accepted, and publishes nothing.

@@ -99,9 +99,10 @@ for any entries, undos and amendments, and any length of wait or sin bin:
   to the break after the latest half, where a plain `K` is always accepted. From a standing `F` up to the
   next kick-off, no playing time is added, and so no sin bin is served.
 - **Accepting a score.** After the kick-off, a player who has had no card can always score, and can
-  convert the team's try if that's the latest entry.
+  convert the team's try until another score or a kick-off comes between.
 - **Conversions.** Every standing conversion has an earlier, standing try by the same team, with no
-  other score or kick-off between. No try has two.
+  other score or kick-off between. No try has two. A late `K` that went before the try was typed isn't
+  between them.
 - **The clock.** Playing time is the real time from each kick-off or restart to the next whistle, added
   up. An entry's clock goes by the standing whistles that were typed up to it. Its half is the number
   of kick-offs so far, and its time counts from the latest one.

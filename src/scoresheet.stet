@@ -534,13 +534,19 @@ fn Scoresheet.card_to_show(
 }
 
 // For a conversion, its try's number. The chance to convert a try ends with the next score,
-// conversion attempt or kick-off.
+// conversion attempt or kick-off, though not with a late K that went before the try was typed.
 fn try_converted_by(event: Event, earlier: [Entry]) -> Int? {
   :score(kick) = event else return none
   if kick.method.kind is not :conversion { return none }
-  latest = earlier.last_where(entry => entry.event is :score(_) | :whistle(:kick_off))
-  if latest is some(entry) and entry.event.is_try_for(kick.side) { return entry.number }
-  fail Refusal.no_try(kick.side)
+  index =
+    earlier.find_last_where(entry => entry.event is :score(_)) else fail Refusal.no_try(kick.side)
+  latest = earlier[index]
+  has_kicked_off = earlier[index + 1..].any(entry => {
+    entry.event is :whistle(:kick_off) and entry.happened_at >= latest.typed_at
+  })
+
+  if has_kicked_off or not latest.event.is_try_for(kick.side) { fail Refusal.no_try(kick.side) }
+  latest.number
 }
 
 // Removes an entry, and a try's conversion with it. Returns what was removed.
