@@ -724,3 +724,58 @@ test "a kick-off at the very moment of a try ends its chance, and one a second b
     ]
   })
 }
+
+test "play from before a card was typed doesn't serve its sin bin" with scenarios {
+  with_tool(() => {
+    keys = "0:00 K\n1:00 S\n4:00 N7Y\n4:05 G-170\n4:15 N7T\n5:59 N7T\n6:00 N7T\n"
+    result = run_command("match --replay", input: keys)
+    expect result.exit_code == 1
+    expect result.stderr.contains("for 1:45 more")
+    expect result.stdout.lines() == [
+      "[1st half, 0:00] 1st half kicks off. Namatakula 0, Votua 0.",
+      "[1st half, 1:00] The clock is stopped. Namatakula 0, Votua 0.",
+      "[1st half, 1:00] Yellow card for Waisea Koroi (Namatakula). Off for 2:00 of playing time. Namatakula 0, Votua 0.",
+      "[1st half, 1:00] Play resumes. Namatakula 0, Votua 0.",
+      "[1st half, 5:45] Waisea Koroi (Namatakula) is back from the sin bin. Namatakula 0, Votua 0.",
+      "[1st half, 5:45] Try by Waisea Koroi (Namatakula). Namatakula take the lead. Namatakula 5, Votua 0.",
+    ]
+  })
+}
+
+test "after a late kick-off, a sin bin runs from the whistle or its entry, whichever is later"
+    with scenarios {
+  with_tool(() => {
+    keys = "0:00 K\n7:00 H\n8:00 V3Y\n9:30 N2T\n9:40 K-40\n9:50 4=N2Y\n12:00 H\n"
+    result = run_command("match --replay", input: keys)
+    expect result.exit_code == 0
+    expect result.stdout.lines() == [
+      "[1st half, 0:00] 1st half kicks off. Namatakula 0, Votua 0.",
+      "[Half-time] 1st half is over. Namatakula 0, Votua 0.",
+      "[Half-time] Late entry: Yellow card for Nemani Tabua (Votua). Off for 2:00 of playing time. Namatakula 0, Votua 0.",
+      "[Half-time] Late entry: Try by Jone Vakalolo (Namatakula). Namatakula take the lead. Namatakula 5, Votua 0.",
+      "[2nd half, 0:00] 2nd half kicks off. Namatakula 5, Votua 0.",
+      `[2nd half, 0:45] CORRECTION: "Try by Jone Vakalolo (Namatakula)" (Half-time) should read "Yellow card for Jone Vakalolo (Namatakula)". The scores are level. Namatakula 0, Votua 0.`,
+      "[2nd half, 2:00] Nemani Tabua (Votua) is back from the sin bin. Namatakula 0, Votua 0.",
+      "[2nd half, 2:30] Jone Vakalolo (Namatakula) is back from the sin bin. Namatakula 0, Votua 0.",
+      "[Break] 2nd half is over. Namatakula 0, Votua 0.",
+    ]
+  })
+}
+
+test "an undone late restart leaves no trace on a sin bin" with scenarios {
+  with_tool(() => {
+    keys = "0:00 K\n1:00 S\n2:00 N7Y\n2:05 G-45\n2:20 U\n2:30 G-20\n5:00 H\n"
+    result = run_command("match --replay", input: keys)
+    expect result.exit_code == 0
+    expect result.stdout.lines() == [
+      "[1st half, 0:00] 1st half kicks off. Namatakula 0, Votua 0.",
+      "[1st half, 1:00] The clock is stopped. Namatakula 0, Votua 0.",
+      "[1st half, 1:00] Yellow card for Waisea Koroi (Namatakula). Off for 2:00 of playing time. Namatakula 0, Votua 0.",
+      "[1st half, 1:00] Play resumes. Namatakula 0, Votua 0.",
+      `[1st half, 1:00] CORRECTION: please disregard "Play resumes" (1st half, 1:00). The clock is stopped. Namatakula 0, Votua 0.`,
+      "[1st half, 1:00] Play resumes. Namatakula 0, Votua 0.",
+      "[1st half, 3:00] Waisea Koroi (Namatakula) is back from the sin bin. Namatakula 0, Votua 0.",
+      "[Half-time] 1st half is over. Namatakula 0, Votua 0.",
+    ]
+  })
+}
