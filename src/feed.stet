@@ -3,7 +3,7 @@
 import ./clock { MatchClock }
 import ./scoresheet {
   Change, Entry, Event, Player, Score, Scoresheet, is_over, latest_entry_has_clock,
-  next_entry_has_clock, playing_time, says_the_same,
+  next_entry_has_clock, playing_time, says_the_same, sin_bin_end,
 }
 import ./setup { Side }
 
@@ -42,14 +42,19 @@ pub type Feed {
   // Followers never believe in a return from a card that has been undone or amended.
   claim every sin_bin in @announced_returns {
     any entry in @sheet.entries {
-      entry.number <= @published and is_sin_bin_of(sin_bin, entry, @sheet.sin_bin)
+      entry.number <= @published and is_sin_bin_of(sin_bin, entry, @sheet, @published)
     }
   }
 
-spec fn is_sin_bin_of(sin_bin: SinBin, card: Entry, length: Duration) -> Bool {
+// The microseconds of play by which a card is served, going by the published whistles alone.
+spec fn Feed.served_by(self, card: Entry) -> Int {
+  sin_bin_end(@sheet.entries, @published, card, @sheet.sin_bin)
+}
+
+spec fn is_sin_bin_of(sin_bin: SinBin, card: Entry, sheet: Scoresheet, published: Int) -> Bool {
   card.number == sin_bin.card
     and card.event == :card(sin_bin.player, :yellow)
-    and sin_bin.ends == card.clock.played + length
+    and sin_bin.ends.micros() == sin_bin_end(sheet.entries, published, card, sheet.sin_bin)
 }
 
 // The return that an update announces, and the clock that it gives for it.
@@ -106,7 +111,7 @@ spec fn Feed.owes_return(self, card: Entry) -> Bool {
     and not any other in @sheet.entries {
       other.number <= @published
         and is_sending_off(other, player)
-        and other.clock.played < card.clock.played + @sheet.sin_bin
+        and other.clock.played.micros() < @served_by(card)
     }
 }
 
@@ -117,7 +122,9 @@ pub spec fn Feed.is_up_to_date(self) -> Bool {
   })
     and (every sin_bin in @announced_returns { @has_reached(sin_bin.ends) })
     and every card in @sheet.entries {
-      if @owes_return(card) { not @has_reached(card.clock.played + @sheet.sin_bin) }
+      if @owes_return(card) {
+        playing_time(@sheet.entries, @published, @horizon()) < @served_by(card)
+      }
     }
 }
 
@@ -200,7 +207,7 @@ pub fn Feed.next_update(edit self) -> Update? {
       and ended.played == sin_bin.ends
       and ended.phase is :running
       and any entry in @sheet.entries {
-        entry.number <= @published and is_sin_bin_of(sin_bin, entry, @sheet.sin_bin)
+        entry.number <= @published and is_sin_bin_of(sin_bin, entry, @sheet, @published)
       }
   }
 
@@ -383,7 +390,7 @@ pub fn Feed.amend(edit self, number: Int, event: Event) -> Update? {
 
   // A return that's still true isn't forgotten, and so isn't announced again.
   claim every sin_bin in old @announced_returns {
-    if (any entry in @sheet.entries { is_sin_bin_of(sin_bin, entry, @sheet.sin_bin) })
+    if (any entry in @sheet.entries { is_sin_bin_of(sin_bin, entry, @sheet, @published) })
         and not is_cut_short(sin_bin, @sheet.entries) {
       @announced_returns.has(sin_bin)
     }
@@ -456,13 +463,13 @@ fn Feed.clock_for_followers(self) -> MatchClock {
 fn Feed.next_return(self) -> SinBin? {
   claim if result is some(first) {
     any card in @sheet.entries {
-      @owes_return(card) and is_sin_bin_of(first, card, @sheet.sin_bin)
+      @owes_return(card) and is_sin_bin_of(first, card, @sheet, @published)
     }
   }
 
   claim every card in @sheet.entries {
     if @owes_return(card) {
-      result is some(first) and first.ends <= card.clock.played + @sheet.sin_bin
+      result is some(first) and first.ends.micros() <= @served_by(card)
     }
   }
 

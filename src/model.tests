@@ -40,7 +40,7 @@ pub fn Model.seconds_played(self, from: Int, to: Int) -> Int {
 fn Model.played(self) -> Int { @seconds_played(0, @now) }
 
 pub fn Model.has_served(self, card: Note) -> Bool {
-  @played() - as_of(self, card).played() >= @sin_bin_seconds
+  @seconds_played(card.second, @now) >= @sin_bin_seconds
 }
 
 fn Model.is_sent_off(self, player: Player) -> Bool {

@@ -208,7 +208,8 @@ spec fn obeys_cards(entry: Entry, entries: [Entry], sin_bin: Duration) -> Bool {
         and entry.event.names(player) {
       shown is :yellow
         and entry.event is not :card(_, :yellow)
-        and (entry.event is :card(_, :red) or entry.clock.played >= card.clock.played + sin_bin)
+        and (entry.event is :card(_, :red)
+          or entry.clock.played.micros() >= sin_bin_end(entries, entry.number, card, sin_bin))
     }
   })
     and if entry.event is :card(player, :second_yellow) {
@@ -266,6 +267,12 @@ pub spec fn playing_time(entries: [Entry], number: Int, time: Duration) -> Int {
   }
 
   playing_time(earlier, number, last.happened_at) + since
+}
+
+// The microseconds of play by which a card is served, going by the entries up to this number. Only
+// play after the card was typed counts. Like any sum of Durations, it's clamped at 2^60.
+pub spec fn sin_bin_end(entries: [Entry], number: Int, card: Entry, sin_bin: Duration) -> Int {
+  min(playing_time(entries, number, card.typed_at) + sin_bin.micros(), 1 << 60)
 }
 
 // Whether a time is no earlier than any whistle up to the entry with this number.
@@ -427,11 +434,14 @@ pub fn Scoresheet.record(edit self, event: Event, now: Duration, ago: Duration =
     }
   }
 
-  // Nobody scores while sent off, or before serving the whole sin bin in playing time.
+  // Nobody scores while sent off, or until a whole sin bin has been played since the card was
+  // typed.
   claim if succeeds and event is :score(scoring) and scoring.shirt is some(shirt) {
     every entry in old @entries {
       if entry.event is :card(player, card) and player == (Player { side: scoring.side, shirt }) {
-        card is :yellow and result.clock.played >= entry.clock.played + @sin_bin
+        card is :yellow
+          and result.clock.played.micros()
+            >= sin_bin_end(old @entries, old @last_number, entry, @sin_bin)
       }
     }
   }

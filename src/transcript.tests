@@ -3,12 +3,13 @@
 import random
 import unix
 import server/scenarios { HostProcess, run_command, start_command, wait }
+import ./clock { Whistle }
 import ./desk { Desk }
 import ./faults { BrokenInput, SlowReader }
 import ./main
 import ./model { HoldSeconds, Model, Note, as_of, at_second }
-import ./scoresheet { Event }
-import ./setup { Draft, Kind, Side }
+import ./scoresheet { Event, Player, Scoring }
+import ./setup { Draft, Kind, Method, Side }
 
 const teams: List<Text> = ["Ba", "Nadi"]
 const players: List<Text> = ["Jone", "Meli", "Peni", "Semi", "Epeli", "Ratu"]
@@ -255,10 +256,7 @@ fn Transcript.type_line(edit self, edit rng: random.Rng) -> (Text, Bool) {
   match rng.below(27) {
     0 => ("B9T", false)
     1 => ("?", true)
-    2..=4 => {
-      if @model.notes.last() is some(latest) and not @ignores_undo { _ = @undo(latest.number) }
-      ("U", true)
-    }
+    2..=4 => @type_undo()
     5..=7 => {
       number = @last_number + 1 - rng.below(min(@last_number + 2, 7))
       ("U{number}", @undo(number))
@@ -287,6 +285,46 @@ fn Transcript.type_line(edit self, edit rng: random.Rng) -> (Text, Bool) {
   }
 }
 
+// A line from a scorer who is late with every K, S and G, and keeps changing the latest entry. All
+// the cards are for two players, so that late keys, cards and returns often meet.
+fn Transcript.type_forgetful_line(edit self, edit rng: random.Rng) -> (Text, Bool) {
+  player = Player { side: :home, shirt: u32(rng.below(2)) }
+  (kind, points) = [(Kind.convertible, 5), (Kind.conversion, 2)][rng.below(2)]
+  method = Method { kind, points: u32(points), name: kind.name }
+  event: Event = match rng.below(8) {
+    0..=2 => :card(player, :yellow)
+    3 => :card(player, :red)
+    else => :score(Scoring { side: :home, shirt: u32(rng.below(3)), method })
+  }
+
+  match rng.below(16) {
+    0 => ("?", true)
+    1..=2 => @type_undo()
+    3 => {
+      number = @model.notes.last_where(note => note.event is :card(_, _))?.number else @last_number
+      ("U{number}", @undo(number))
+    }
+    4..=6 => ("{@last_number}={keys_for(event)}", @amend(@last_number, event))
+    7..=11 => @type_entry(event, ago: 0)
+    else => {
+      whistle: Whistle = match latest_whistle(@model) {
+        none | some(:whistle(:end_half)) => :kick_off
+        some(:whistle(:stop)) => :restart
+        else => :stop
+      }
+
+      if whistle is :stop and rng.below(3) == 0 { return @type_entry(:whistle(:end_half), ago: 0) }
+      earliest = @model.notes.last_where(note => note.event is :whistle(_))?.moment() else 0
+      @type_entry(:whistle(whistle), ago: rng.below(@model.now - earliest + 1))
+    }
+  }
+}
+
+fn Transcript.type_undo(edit self) -> (Text, Bool) {
+  if @model.notes.last() is some(latest) and not @ignores_undo { _ = @undo(latest.number) }
+  ("U", true)
+}
+
 fn Transcript.type_entry(edit self, event: Event, ago: Int) -> (Text, Bool) {
   keys = if ago == 0 { keys_for(event) } else { "{keys_for(event)}-{ago}" }
   if not @model.allows(event, ago) { return (keys, false) }
@@ -299,14 +337,19 @@ fn Transcript.type_entry(edit self, event: Event, ago: Int) -> (Text, Bool) {
 data Step { second: Int, keys: Text, is_refused: Bool, published: Text }
 data Script { steps: List<Step>, published_at_end: Text }
 
-fn random_script(seed: u32, hold: Int, sin_bin_seconds: Int) -> Script {
+fn random_script(seed: u32, hold: Int, sin_bin_seconds: Int, is_forgetful: Bool = false) -> Script {
   var rng = random.new(seed), steps = List<Step>()
   var transcript = Transcript { model: Model { sin_bin_seconds }, hold }
   for _ in 0..81 {
-    transcript.model.now += rng.below(5)
+    transcript.model.now += rng.below(if is_forgetful { 3 } else { 5 })
     now = transcript.model.now
     transcript.catch_up(now - hold)
-    (keys, is_accepted) = transcript.type_line(edit rng)
+    (keys, is_accepted) = if is_forgetful {
+      transcript.type_forgetful_line(edit rng)
+    } else {
+      transcript.type_line(edit rng)
+    }
+
     transcript.ignores_undo = not is_accepted or keys.contains("=")
     transcript.catch_up(now - hold)
     steps.push(Step { second: now, keys, is_refused: not is_accepted, published: transcript.text })
@@ -327,10 +370,22 @@ test "the desk gives each line of the transcript when it's due" (
   hold: HoldSeconds,
   sin_bin: SinBinSeconds,
 ) {
+  check_desk(random_script(seed, hold, sin_bin), hold, sin_bin)
+}
+
+test "the desk gives the transcript of a scorer who is late with every whistle" (
+  seed: u32,
+  hold: HoldSeconds,
+  sin_bin: SinBinSeconds,
+) {
+  check_desk(random_script(seed, hold, sin_bin, is_forgetful: true), hold, sin_bin)
+}
+
+fn check_desk(script: Script, hold: Int, sin_bin: Int) {
   var draft = Draft.new()
   draft.add_file(match_file(sin_bin))
   var desk = Desk.new(draft.finish(), 1s * hold), published = ""
-  for step in random_script(seed, hold, sin_bin).steps {
+  for step in script.steps {
     desk.advance_to(1s * step.second)
     desk.enter(step.keys)
     outputs = desk.take_outputs()
