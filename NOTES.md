@@ -8,9 +8,6 @@
 2. Should a late S that's still waiting hold back a return that it makes early? Followers hear nothing
    of its effects until it's published, so it doesn't. If a sin bin ends at 3:00 and `S-30` is typed at
    3:02, they get the return at 3:05 and its correction at 3:07.
-3. A yellow card is typed while a G or a K is forgotten, and the late key then reaches back past it.
-   When does its sin bin start? The card keeps the stopped clock, so it starts from the whistle, and the
-   play before the card was typed counts as served. To avoid that, type the late key before the card.
 
 ## Rules that must always hold
 1. The score in an update is the sum of the scoring entries that have been published and still stand.
@@ -33,6 +30,7 @@
 14. After a late K, S or G, the match clock reads as it would if the plain key had been typed at that
     moment.
 15. A late K, S or G changes no score, and no entry that's already typed.
+16. A sin bin is served only by play that came after its card was typed.
 
 ## Other rules
 - The feed runs the length of the wait behind the scorer, returns included. An update has the match
@@ -61,7 +59,7 @@
 - An amendment's correction has its label, and any word on a stopped clock, the lead or the result, as
   an undo's does. It has no "Off for". It covers any return that the amendment makes untrue, with no
   more words.
-- An amended card's sin bin runs from the entry's own playing time. A return that an amendment makes
+- An amended card's sin bin runs from when the entry was first typed. A return that an amendment makes
   true, and that's already past, follows as it does when a red card is undone. If followers already have
   the player's later red card, the return is a late entry with its own time.
 - `K-40`, `S-40` and `G-40` are late keys, whose whistle went 40 seconds ago. The number is whole

@@ -30,19 +30,21 @@ waiting ones are lost.
 | `4=N2T` | amend entry 4, a score or a card, to be `N2T` |
 | `?` | list the entries, the clock and the score, for the scorer only |
 
-If you're late with a `K`, an `S` or a `G`, say by how many whole seconds. The match clock and the sin
-bins count from that moment. The entry waits from when it's typed, and has no effect on the feed
-until it's published. Followers then get any return that it brings about, or a correction for one that
-it makes early.
+If you're late with a `K`, an `S` or a `G`, say by how many whole seconds. The match clock counts from
+that moment. The entry waits from when it's typed, and has no effect on the feed until it's published.
+Followers then get any return that it brings about, or a correction for one that it makes early.
 
 - It can't go back to before the program started, or before the latest `K`, `S`, `G`, `H` or `F`.
 - Entries that are already typed keep their clocks, so type it before any score or card that came after
   the whistle. An `S` that would set the clock back past one is refused: give fewer seconds, or undo that
   entry and type it again afterward.
+- A sin bin is served only by play after its card was typed, even if a late `K` or `G` shows that play
+  had already resumed. The program can't know that a card was shown earlier than it was typed, so a
+  card that's typed late keeps the player off for longer than the referee does.
 
 An amendment turns any standing score or card into any other. The entry keeps its number, its place and
-its match clock, and a sin bin runs from that clock. A waiting entry changes quietly. For a published
-one, followers get one correction, at once:
+its match clock, and a sin bin runs from when it was first typed. A waiting entry changes quietly. For a
+published one, followers get one correction, at once:
 
     [1st half, 3:55] CORRECTION: "Try by Waisea Koroi (Namatakula)" (1st half, 3:00) should read "Try by Jone Vakalolo (Namatakula)". Namatakula 7, Votua 5.
 
@@ -114,8 +116,8 @@ for any entries, undos and amendments, and any length of wait or sin bin:
   bin. The length that followers read is the one that's timed. A yellow card is for good just when the
   player already has one.
 
-  A sin bin runs on playing time, from the card's match clock. If the card is typed while a `G` or a `K`
-  is forgotten, the late key counts play from before the card as served, and can end the sin bin at once.
+  A sin bin is served just by the play after its card's entry was first typed, whatever late keys, undos
+  and amendments follow.
 - **Returns.** A player is announced as back once the sin bin is served, and never before, going by the
   published whistles. The return has the playing time at which the sin bin ended. If a late `S` or an
   undo then makes it early, it's taken back, and for an `S` that comes before its line. Once followers

@@ -3,7 +3,8 @@
 import ./clock { MatchClock }
 import ./scoresheet {
   Change, Entry, Event, Player, Score, Scoresheet, is_over, latest_entry_has_clock,
-  next_entry_has_clock, playing_time, says_the_same, sin_bin_end,
+  next_entry_has_clock, next_entry_keeps_sin_bin, playing_time, playing_time_grows, says_the_same,
+  sin_bin_end, undo_keeps_playing_time,
 }
 import ./setup { Side }
 
@@ -258,7 +259,17 @@ pub fn Feed.next_update(edit self) -> Update? {
   score_before = @score()
   (clock, news) = try @next_news()
   match news {
-    :happened(entry) => @published = entry.number
+    :happened(entry) => {
+      prove every card in @sheet.entries {
+        if @served_by(card) <= entry.clock.played.micros() {
+          sin_bin_end(@sheet.entries, entry.number, card, @sheet.sin_bin) == @served_by(card)
+        }
+      } by {
+        next_entry_keeps_sin_bin(@sheet, @published, entry, card)
+      }
+
+      @published = entry.number
+    }
     :returned(sin_bin) | :returned_earlier(sin_bin, _) => @announced_returns.push(sin_bin)
     :return_withdrawn(sin_bin) => {
       @announced_returns.retain(other => other != sin_bin)
@@ -320,7 +331,9 @@ pub fn Feed.undo(edit self, number: Int) -> Update? {
   }
 
   claim every sin_bin in old @announced_returns {
-    @announced_returns.has(sin_bin) or sin_bin.card == number
+    sin_bin.card == number or any kept in @announced_returns {
+      kept.card == sin_bin.card and kept.player == sin_bin.player
+    }
   }
 
   claim if succeeds and result is some(update) {
@@ -346,12 +359,31 @@ pub fn Feed.undo(edit self, number: Int) -> Update? {
   }
 
   score_before = @score()
+  spec before = @sheet.entries
   removed = @sheet.undo(number)
 
   // The correction of a card covers its return too.
   @announced_returns.retain(sin_bin => sin_bin.card != number)
-  seen = removed.filter(entry => @is_published(entry))
+  seen = removed.filter(entry => entry.number <= @published)
+  prove every card in before {
+    if not seen.any(entry => entry.event is :whistle(_)) {
+      playing_time(@sheet.entries, @published, card.typed_at)
+        == playing_time(before, @published, card.typed_at)
+    }
+  } by {
+    undo_keeps_playing_time(before, number, @published, card.typed_at)
+  }
+
   if seen.is_empty() { return none }
+
+  // Without a late whistle, a sin bin may begin and end at another playing time.
+  if seen.any(entry => entry.event is :whistle(_)) {
+    @announced_returns = @announced_returns.map(sin_bin => {
+      card = @sheet.entry(sin_bin.card) else panic("an announced return's card still stands")
+      SinBin { ..sin_bin, ends: @sheet.return_time(@published, card) }
+    })
+  }
+
   Update { clock: @clock_for_followers(), news: :withdrawn(seen), score_before, score: @score() }
 }
 
@@ -406,7 +438,13 @@ pub fn Feed.amend(edit self, number: Int, event: Event) -> Update? {
   }
 
   score_before = @score()
+  spec before = @sheet.entries
   changes = @sheet.amend(number, event)
+  prove every card in before {
+    playing_time(@sheet.entries, @published, card.typed_at)
+      == playing_time(before, @published, card.typed_at)
+  }
+
   amended = @sheet.entry(number) else panic("an amended entry still stands")
 
   // The correction covers any return that's no longer true.
@@ -477,8 +515,14 @@ fn Feed.next_return(self) -> SinBin? {
     if @is_published(entry)
         and entry.event is :card(player, :yellow)
         and not @announced_returns.any(sin_bin => sin_bin.card == entry.number) {
-      sin_bin = SinBin { card: entry.number, player, ends: @sheet.return_time(entry) }
+      sin_bin = SinBin { card: entry.number, player, ends: @sheet.return_time(@published, entry) }
       if not @sheet.entries.any(other => @is_published(other) and sin_bin.is_ruled_out_by(other)) {
+        prove every card in @sheet.entries {
+          if card.number > entry.number { @served_by(entry) <= @served_by(card) }
+        } by {
+          playing_time_grows(@sheet.entries, @published, entry.typed_at, card.typed_at)
+        }
+
         return sin_bin
       }
     }

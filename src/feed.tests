@@ -268,3 +268,31 @@ test "a correction's clock doesn't give away a late whistle that's waiting" {
   feed.record_at(1m, :whistle(:stop), ago: 30s)
   expect feed.undo(2)?.clock == MatchClock { phase: :running, half: 1, played: 55s }
 }
+
+// Entry 3 is a yellow card at 1m, typed with the clock stopped at 10s. Play had resumed at 20s.
+fn with_card_before_late_restart() -> Feed {
+  var feed = kicked_off()
+  feed.record_at(10s, :whistle(:stop))
+  feed.record_at(1m, :card(seven, :yellow))
+  feed.record_at(70s, :whistle(:restart), ago: 50s)
+  feed
+}
+
+test "a late stoppage from before a card was typed moves its return only once it's published" {
+  var feed = with_card_before_late_restart()
+  feed.record_at(170s, :whistle(:stop), ago: 140s)
+  expect feed.news_at(174s).is_empty() and feed.news_at(5m) is [:happened(_)]
+  feed.record_at(5m, :whistle(:restart))
+  expect feed.news_at(1h) is [_, :returned(sin_bin)] and sin_bin.ends == 140s
+}
+
+test "a return is judged by the whistles that are left, however many are undone at once" {
+  var feed = with_card_before_late_restart()
+  feed.record_at(70s, :whistle(:stop), ago: 40s)
+  feed.record_at(70s, :whistle(:restart), ago: 20s)
+  expect feed.news_at(190s).last() is some(:returned(sin_bin)) and sin_bin.ends == 150s
+  for number in [6, 5] { _ = feed.undo(number) }
+  expect feed.news_at(190s).is_empty()
+  feed.record_at(190s, :whistle(:stop), ago: 11s)
+  expect feed.news_at(1h) is [:return_withdrawn(_), :happened(_)]
+}

@@ -189,8 +189,8 @@ fn Follower.hear(edit self, update: Update) {
     :amended(changes) => for change in changes { @hear_change(change) }
     :returned(sin_bin) | :returned_earlier(sin_bin, _) => @returns.push(sin_bin)
     :return_withdrawn(sin_bin) => {
-      expect @returns.has(sin_bin)
-      @returns.retain(other => other != sin_bin)
+      expect @returns.any(told => told.card == sin_bin.card and told.player == sin_bin.player)
+      @returns.retain(told => told.card != sin_bin.card)
     }
   }
 

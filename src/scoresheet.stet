@@ -1,6 +1,6 @@
 // The entries that still stand, and the rules of rugby that say what may be added to them.
 // A time such as `now` is real time since the program started.
-part proofs/amending, proofs/playing_time
+part proofs/amending, proofs/playing_time, proofs/sin_bins
 
 import ./clock { MatchClock, Phase, Whistle }
 import ./setup { Method, Side }
@@ -446,6 +446,9 @@ pub fn Scoresheet.record(edit self, event: Event, now: Duration, ago: Duration =
     }
   }
 
+  proof cards_are_timed(self, @entries.size, @last_number)
+  proof cards_are_timed(self, @entries.size, @last_number + 1)
+
   happened_at = now - ago
   var recorded = event, clock = @clock_at(happened_at), converts: Int? = none
   match event {
@@ -493,10 +496,30 @@ fn Scoresheet.check_reaches_back(self, time: Duration, clock: MatchClock) {
   }
 }
 
-// The playing time at which a yellow card has been served.
-pub fn Scoresheet.return_time(self, card: Entry) -> Duration { card.clock.played + @sin_bin }
+// The playing time at which a yellow card has been served, going by the entries up to this number.
+pub fn Scoresheet.return_time(self, number: Int, card: Entry) -> Duration {
+  claim if @entries.has(card) and card.number <= number {
+    result.micros() == sin_bin_end(@entries, number, card, @sin_bin)
+  }
 
-// The event as it's recorded after some entries, of which only the cards matter.
+  count = @entries.partition_point(entry => entry.number <= number)
+  proof cards_are_timed(self, count, number)
+  played_when_typed(card, @entries[..count]) + @sin_bin
+}
+
+// This is more than the card's own clock if a late K or G shows that play had already resumed.
+fn played_when_typed(card: Entry, entries: [Entry]) -> Duration {
+  latest = entries.last_where(entry => entry.goes_back_past(card)) else card
+  latest.clock_at(card.typed_at).played
+}
+
+// Whether this is a late whistle that was typed after the other entry, but went before it.
+fn Entry.goes_back_past(self, other: Entry) -> Bool {
+  @number > other.number and @happened_at < other.typed_at
+}
+
+// The event as it's recorded after some entries, of which only the cards matter, and the whistles
+// that go back past one.
 fn Scoresheet.allowed_by_cards(self, event: Event, clock: MatchClock, earlier: [Entry]) -> Event {
   if event is :card(player, card) {
     return :card(player, @card_to_show(player, card, clock, earlier))
@@ -516,14 +539,15 @@ fn check_not_sent_off(player: Player, earlier: [Entry]) {
 fn Scoresheet.check_on_field(self, player: Player, clock: MatchClock, earlier: [Entry]) {
   claim succeeds == every entry in earlier {
     if entry.event is :card(carded, card) and carded == player {
-      card is :yellow and clock.played >= entry.clock.played + @sin_bin
+      card is :yellow and clock.played >= played_when_typed(entry, earlier) + @sin_bin
     }
   }
 
   check_not_sent_off(player, earlier)
   for entry in earlier {
-    if entry.event == :card(player, :yellow) and clock.played < @return_time(entry) {
-      fail Refusal.in_sin_bin(player, @return_time(entry) - clock.played)
+    if entry.event == :card(player, :yellow) {
+      ends = played_when_typed(entry, earlier) + @sin_bin
+      if clock.played < ends { fail Refusal.in_sin_bin(player, ends - clock.played) }
     }
   }
 }
@@ -600,6 +624,15 @@ pub fn Scoresheet.undo(edit self, number: Int) -> List<Entry> {
   }
 
   prove every entry in @entries {
+    every card in @entries {
+      playing_time(@entries, entry.number, card.typed_at)
+        == playing_time(before, entry.number, card.typed_at)
+    }
+  } by {
+    undo_keeps_playing_time(before, number, entry.number, card.typed_at)
+  }
+
+  prove every entry in @entries {
     entry.clock.half == @entries.count(other => is_kick_off_by(other, entry.number))
   } by {
     undo_keeps_half(before, number, entry.number)
@@ -655,6 +688,8 @@ pub fn Scoresheet.amend(edit self, number: Int, event: Event) -> List<Change> {
   require event is not :whistle(_)
   claim if fails { identical(self, old self) }
   claim @last_number == old @last_number
+
+  claim has_same_play(@entries, old @entries)
 
   // No entry is added, or gets another number or clock. None but this one and its conversion is
   // lost or says anything else.
@@ -720,13 +755,13 @@ pub fn Scoresheet.amend(edit self, number: Int, event: Event) -> List<Change> {
   replacement = @retyped(index, event) catch reason { fail Refusal.refused_then(reason) }
   proposed = @entries.filter_map(entry => entry.after_amendment(replacement))
   proof amendment_keeps_order(@entries, replacement)
+  proof amendment_keeps_clocks(self, replacement)
   proof teammate_rules_out_nothing(self, @entries[index], replacement)
   @check_entries_after(number, proposed)
 
   changes = @entries
     .filter(entry => entry.falls_with(number) and entry.after_amendment(replacement) != entry)
     .map(entry => Change { original: entry, amended: entry.after_amendment(replacement) })
-  proof amendment_keeps_clocks(self, replacement)
   proof amendment_keeps_whistles(@entries, replacement)
   proof amendment_keeps_conversions(self, replacement)
   proof amendment_keeps_earlier_cards(self, replacement)
@@ -738,6 +773,7 @@ pub fn Scoresheet.amend(edit self, number: Int, event: Event) -> List<Change> {
 // The entry that this event would have made, had it been typed in place of the one at the index.
 fn Scoresheet.retyped(self, index: Int, event: Event) -> Entry {
   proved require 0 <= index < @entries.size and event is not :whistle(_)
+  proved require @entries[index].event is not :whistle(_)
   claim if succeeds {
     has_same_place(@entries[index], result) and result.event is not :whistle(_)
   }
@@ -749,6 +785,7 @@ fn Scoresheet.retyped(self, index: Int, event: Event) -> Entry {
   claim if is_for_teammate(event, @entries[index], @entries) { succeeds }
 
   earlier = @entries[..index]
+  proof cards_are_timed(self, index, @entries[index].number)
   Entry {
     ..@entries[index],
     converts: try_converted_by(event, earlier),
@@ -775,24 +812,49 @@ fn Entry.after_amendment(self, replacement: Entry) -> Entry? {
 
 // Fails at the first entry after this number that couldn't have been typed just as it stands.
 fn Scoresheet.check_entries_after(self, number: Int, entries: [Entry]) {
-  proved require is_in_order(entries)
+  proved require entries.size <= @entries.size and are_among(entries, @entries, @last_number)
+  proved require every entry in @entries {
+    if entry.event is :whistle(_) { entries.has(entry) }
+  }
+
+  proved require has_same_play(entries, @entries)
   claim succeeds == every entry in entries {
     if entry.number > number { could_be_typed(entry, entries, @sin_bin) }
   }
 
-  // The cards are kept apart, so that each entry doesn't search the whole match for them.
-  var cards = List<Entry>()
+  // What decides who is off is kept apart, so that each entry doesn't search the whole match for
+  // it.
+  var deciding = List<Entry>()
   for index, entry in entries {
     invariant every done in entries[..index] {
       if done.number > number { could_be_typed(done, entries, @sin_bin) }
     }
 
-    invariant cards == entries[..index].filter(done => done.event is :card(_, _))
+    invariant deciding.size <= index and is_in_order(deciding)
+    invariant every kept in deciding { entries[..index].has(kept) }
+    invariant every done in entries[..index] {
+      if done.event is :card(_, _) { deciding.has(done) }
+    }
+
+    invariant every done in entries[..index] {
+      every card in deciding {
+        if card.event is :card(_, _) and done.goes_back_past(card) { deciding.has(done) }
+      }
+    }
+
+    prove every card in deciding {
+      if card.event is :card(_, _) and entry.event is not :whistle(_) {
+        played_when_typed(card, deciding).micros()
+          == playing_time(entries, entry.number, card.typed_at)
+      }
+    } by {
+      card_is_timed(self, entry.number, card, deciding)
+    }
 
     if entry.number > number {
       recorded = {
         _ = try_converted_by(entry.event, entries[..index])
-        @allowed_by_cards(entry.event, entry.clock, cards)
+        @allowed_by_cards(entry.event, entry.clock, deciding)
       } catch reason {
         fail Refusal.later_refused(entry.number, reason)
       }
@@ -800,6 +862,9 @@ fn Scoresheet.check_entries_after(self, number: Int, entries: [Entry]) {
       if recorded != entry.event { fail Refusal.later_yellow_changes(entry.number) }
     }
 
-    if entry.event is :card(_, _) { cards.push(entry) }
+    if entry.event is :card(_, _)
+        or deciding.any(card => card.event is :card(_, _) and entry.goes_back_past(card)) {
+      deciding.push(entry)
+    }
   }
 }

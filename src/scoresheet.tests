@@ -225,3 +225,16 @@ test "a late stoppage can go back past a score that has an earlier clock" {
   _ = sheet.record(:whistle(:restart), 30s, ago: 18s)
   expect sheet.record(:whistle(:stop), 30s, ago: 15s).clock.played == 13s
 }
+
+test "an amended card's sin bin runs from when its entry was first typed" {
+  (scored_at, is_served) = each((139s, false), (140s, true))
+  var sheet = sheet_with([:whistle(:stop), scored(:away, "P")])
+  _ = sheet.record(:whistle(:restart), 30s, ago: 20s)
+  _ = sheet.record(scored(:home, "T", 7), scored_at)
+  if is_served {
+    expect sheet.amend(3, :card(seven, :yellow)).size == 1
+  } else {
+    expect sheet.amend(3, :card(seven, :yellow)) fails :later_refused(5, :in_sin_bin(_, left))
+      and left == 1s
+  }
+}

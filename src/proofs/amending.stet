@@ -20,6 +20,12 @@ spec fn is_in_order(entries: [Entry]) -> Bool {
   }
 }
 
+spec fn has_same_play(entries: [Entry], others: [Entry]) -> Bool {
+  every number: Int, time: Duration {
+    playing_time(entries, number, time) == playing_time(others, number, time)
+  }
+}
+
 proof fn amendment_keeps_order(entries: [Entry], replacement: Entry) {
   require is_in_order(entries)
   claim is_in_order(with_amendment(entries, replacement))
@@ -79,6 +85,14 @@ proof fn amendment_keeps_clocks(sheet: Scoresheet, replacement: Entry) {
   spec amended = with_amendment(sheet.entries, replacement)
   claim every entry in amended {
     any original in sheet.entries { has_same_place(original, entry) }
+  }
+
+  claim has_same_play(amended, sheet.entries) by {
+    prove every number: Int, time: Duration {
+      playing_time(amended, number, time) == playing_time(sheet.entries, number, time)
+    } by {
+      amendment_keeps_playing_time(sheet.entries, replacement, number, time)
+    }
   }
 
   claim every entry in amended {
@@ -146,6 +160,7 @@ proof fn amendment_keeps_link(entries: [Entry], replacement: Entry, original: En
 
 proof fn amendment_keeps_earlier_cards(sheet: Scoresheet, replacement: Entry) {
   require obeys_cards(replacement, sheet.entries, sheet.sin_bin)
+  require has_same_play(with_amendment(sheet.entries, replacement), sheet.entries)
 
   spec amended = with_amendment(sheet.entries, replacement)
   claim every entry in amended {
@@ -163,6 +178,7 @@ proof fn amendment_keeps_earlier_cards(sheet: Scoresheet, replacement: Entry) {
 
 proof fn teammate_rules_out_nothing(sheet: Scoresheet, original: Entry, replacement: Entry) {
   require sheet.entries.has(original) and has_same_place(original, replacement)
+  require has_same_play(with_amendment(sheet.entries, replacement), sheet.entries)
 
   spec amended = with_amendment(sheet.entries, replacement)
   claim if is_for_teammate(replacement.event, original, sheet.entries) {
@@ -204,7 +220,7 @@ proof fn scorers_rule_out_nothing(
   sin_bin: Duration,
 ) {
   require is_mirrored_in(entries, others) and is_mirrored_in(others, entries)
-  require could_be_typed(entry, entries, sin_bin)
+  require has_same_play(others, entries) and could_be_typed(entry, entries, sin_bin)
   claim has_its_try(entry, others)
   claim obeys_cards(entry, others, sin_bin)
 }

@@ -2,7 +2,7 @@
 part of scoresheet
 
 // Playing time never goes backward.
-proof fn playing_time_grows(entries: [Entry], number: Int, earlier: Duration, later: Duration) {
+pub proof fn playing_time_grows(entries: [Entry], number: Int, earlier: Duration, later: Duration) {
   require earlier <= later
   claim playing_time(entries, number, earlier) <= playing_time(entries, number, later)
 
@@ -41,7 +41,7 @@ proof fn same_entries(entries: [Entry], a: Int, b: Int, time: Duration) {
 proof fn before_whistles(entries: [Entry], from: Int, to: Int, time: Duration) {
   require from <= to
   require every entry in entries {
-    if from < entry.number <= to { entry.happened_at >= time }
+    if from < entry.number <= to and entry.event is :whistle(_) { entry.happened_at >= time }
   }
 
   claim playing_time(entries, from, time) == playing_time(entries, to, time)
@@ -89,7 +89,7 @@ proof fn undo_keeps_order(entries: [Entry], undone: Int) {
 }
 
 // An undo doesn't change the playing time of the entries before any whistle that it removes.
-proof fn undo_keeps_playing_time(entries: [Entry], undone: Int, number: Int, time: Duration) {
+pub proof fn undo_keeps_playing_time(entries: [Entry], undone: Int, number: Int, time: Duration) {
   require every entry in entries {
     if entry.falls_with(undone) and entry.event is :whistle(_) { entry.number > number }
   }

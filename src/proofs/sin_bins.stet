@@ -1,0 +1,64 @@
+// Lemmas about when a sin bin begins.
+part of scoresheet
+
+// Whether each of these is in the place of one of the entries up to this number.
+spec fn are_among(some_entries: [Entry], entries: [Entry], number: Int) -> Bool {
+  is_in_order(some_entries) and every entry in some_entries {
+    entry.number <= number and any original in entries { has_same_place(original, entry) }
+  }
+}
+
+// To time a card, it's enough to know of the whistles that go back past it.
+proof fn card_is_timed(sheet: Scoresheet, number: Int, card: Entry, known: [Entry]) {
+  require known.size <= sheet.entries.size
+  require are_among(known, sheet.entries, number) and known.has(card)
+  require every entry in sheet.entries {
+    if entry.number <= number and entry.event is :whistle(_) and entry.goes_back_past(card) {
+      known.has(entry)
+    }
+  }
+
+  claim played_when_typed(card, known).micros()
+    == playing_time(sheet.entries, number, card.typed_at)
+
+  latest = known.last_where(entry => entry.goes_back_past(card)) else card
+  if sheet.entries.first_where(entry => has_same_place(entry, latest)) is some(original) {
+    latest_entry_has_clock(sheet, original, original.number, card.typed_at)
+    before_whistles(sheet.entries, original.number, number, card.typed_at)
+  }
+}
+
+// The first entries of a sheet are enough to time any of them.
+proof fn cards_are_timed(sheet: Scoresheet, count: Int, number: Int) {
+  require 0 <= count <= sheet.entries.size
+  require every entry in sheet.entries[..count] { entry.number <= number }
+  require every entry in sheet.entries[count..] {
+    entry.number > number or entry.event is not :whistle(_)
+  }
+
+  claim every card in sheet.entries[..count] {
+    played_when_typed(card, sheet.entries[..count]).micros()
+      == playing_time(sheet.entries, number, card.typed_at)
+  } by {
+    card_is_timed(sheet, number, card, sheet.entries[..count])
+  }
+}
+
+// The next entry doesn't move a sin bin that has been served by its clock.
+pub proof fn next_entry_keeps_sin_bin(sheet: Scoresheet, number: Int, next: Entry, card: Entry) {
+  require sheet.entries.has(next) and number < next.number
+  require every other in sheet.entries { not (number < other.number < next.number) }
+
+  spec ends = sin_bin_end(sheet.entries, number, card, sheet.sin_bin)
+  claim if ends <= next.clock.played.micros() {
+    sin_bin_end(sheet.entries, next.number, card, sheet.sin_bin) == ends
+  }
+
+  before_whistles(sheet.entries, number, next.number, next.happened_at)
+  if next.happened_at < card.typed_at {
+    playing_time_grows(sheet.entries, number, next.happened_at, card.typed_at)
+    playing_time_grows(sheet.entries, next.number, next.happened_at, card.typed_at)
+  } else {
+    before_whistles(sheet.entries, number, next.number, card.typed_at)
+  }
+}
