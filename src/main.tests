@@ -779,3 +779,33 @@ test "an undone late restart leaves no trace on a sin bin" with scenarios {
     ]
   })
 }
+
+test "amending a waiting entry to a red card doesn't repeat the player's return" with scenarios {
+  with_tool(() => {
+    red_card = each("N7R", "N2R\n3:24 4=N7R", "N7R\n3:24 4=N7R")
+    keys = "0:00 K\n1:00 N7Y\n3:20 S-30\n3:22 {red_card}\n"
+    result = run_command("match --replay", input: keys)
+    expect result.exit_code == 0
+    expect result.stdout.lines() == [
+      "[1st half, 0:00] 1st half kicks off. Namatakula 0, Votua 0.",
+      "[1st half, 1:00] Yellow card for Waisea Koroi (Namatakula). Off for 2:00 of playing time. Namatakula 0, Votua 0.",
+      "[1st half, 3:00] Waisea Koroi (Namatakula) is back from the sin bin. Namatakula 0, Votua 0.",
+      "[1st half, 2:50] CORRECTION: Waisea Koroi (Namatakula) is still in the sin bin. Namatakula 0, Votua 0.",
+      "[1st half, 2:50] The clock is stopped. Namatakula 0, Votua 0.",
+      "[1st half, 2:50] Red card for Waisea Koroi (Namatakula). Off for the rest of the match. Namatakula 0, Votua 0.",
+    ]
+  })
+}
+
+test "entries that are amended and then erased leave one return" with scenarios {
+  with_tool(() => {
+    keys = "0:00 K\n1:00 N7Y\n3:20 S-30\n3:21 {each("N7R", "N2R")}\n3:22 4=N7R\n3:23 U4\n3:24 U3\n"
+    result = run_command("match --replay", input: keys)
+    expect result.exit_code == 0
+    expect result.stdout.lines() == [
+      "[1st half, 0:00] 1st half kicks off. Namatakula 0, Votua 0.",
+      "[1st half, 1:00] Yellow card for Waisea Koroi (Namatakula). Off for 2:00 of playing time. Namatakula 0, Votua 0.",
+      "[1st half, 3:00] Waisea Koroi (Namatakula) is back from the sin bin. Namatakula 0, Votua 0.",
+    ]
+  })
+}
