@@ -71,9 +71,28 @@ spec fn is_sending_off(entry: Entry, player: Player) -> Bool {
   entry.event == :card(player, :red) or entry.event == :card(player, :second_yellow)
 }
 
-spec fn is_cut_short(sin_bin: SinBin, entries: [Entry]) -> Bool {
-  any entry in entries {
-    is_sending_off(entry, sin_bin.player) and entry.clock.played < sin_bin.ends
+// Whether a correction tells followers that a return no longer stands. It takes back the return or
+// its card, changes the card, or sends the player off within the sin bin.
+spec fn Update.covers(self, sin_bin: SinBin) -> Bool {
+  match @news {
+    :return_withdrawn(early) => early.card == sin_bin.card
+    :withdrawn(entries) => any entry in entries { entry.number == sin_bin.card }
+    :amended(changes) => any change in changes {
+      change.original.number == sin_bin.card
+        or (change.amended is some(entry)
+          and is_sending_off(entry, sin_bin.player)
+          and entry.clock.played < sin_bin.ends)
+    }
+    :happened(_) | :returned(_) | :returned_earlier(_, _) => false
+  }
+}
+
+// Whether the feed has forgotten just those of the earlier returns that this update covers. Only a
+// return that's forgotten can be announced again.
+spec fn Feed.forgets_just_covered(self, earlier: [SinBin], update: Update?) -> Bool {
+  every sin_bin in earlier {
+    (any kept in @announced_returns { kept.card == sin_bin.card })
+      != (update is some(told) and told.covers(sin_bin))
   }
 }
 
@@ -247,6 +266,7 @@ pub fn Feed.next_update(edit self) -> Update? {
   }
 
   // The announced returns are what followers were told, and none is told twice.
+  claim @forgets_just_covered(old @announced_returns, result)
   claim match result?.news {
     some(:returned(sin_bin) | :returned_earlier(sin_bin, _)) => @announced_returns
         == old @announced_returns + [sin_bin]
@@ -324,17 +344,12 @@ pub fn Feed.undo(edit self, number: Int) -> Update? {
     if entry.number == number and entry.event is :score(_) { succeeds }
   }
 
-  // Nothing else is lost, except the conversion of an undone try and the return from an undone
-  // card.
+  // Nothing else is lost, except the conversion of an undone try.
   claim every entry in old @sheet.entries {
     @sheet.entries.has(entry) or entry.number == number or entry.converts == number
   }
 
-  claim every sin_bin in old @announced_returns {
-    sin_bin.card == number or any kept in @announced_returns {
-      kept.card == sin_bin.card and kept.player == sin_bin.player
-    }
-  }
+  claim if succeeds { @forgets_just_covered(old @announced_returns, result) }
 
   claim if succeeds and result is some(update) {
     (old self).adds_up_to(update.score_before) and @adds_up_to(update.score)
@@ -420,22 +435,7 @@ pub fn Feed.amend(edit self, number: Int, event: Event) -> Update? {
     }
   }
 
-  // A return that's still true isn't forgotten, and so isn't announced again.
-  claim every sin_bin in old @announced_returns {
-    if (any entry in @sheet.entries { is_sin_bin_of(sin_bin, entry, @sheet, @published) })
-        and not is_cut_short(sin_bin, @sheet.entries) {
-      @announced_returns.has(sin_bin)
-    }
-  }
-
-  // A return is forgotten if the entry now sends the player off before it.
-  claim every sin_bin in @announced_returns {
-    every entry in @sheet.entries {
-      if succeeds and entry.number == number and is_sending_off(entry, sin_bin.player) {
-        entry.clock.played >= sin_bin.ends
-      }
-    }
-  }
+  claim if succeeds { @forgets_just_covered(old @announced_returns, result) }
 
   score_before = @score()
   spec before = @sheet.entries

@@ -187,7 +187,10 @@ fn Follower.hear(edit self, update: Update) {
       @returns.retain(sin_bin => sin_bin.card != entry.number)
     }
     :amended(changes) => for change in changes { @hear_change(change) }
-    :returned(sin_bin) | :returned_earlier(sin_bin, _) => @returns.push(sin_bin)
+    :returned(sin_bin) | :returned_earlier(sin_bin, _) => {
+      expect not @returns.any(told => told.card == sin_bin.card)
+      @returns.push(sin_bin)
+    }
     :return_withdrawn(sin_bin) => {
       expect @returns.any(told => told.card == sin_bin.card and told.player == sin_bin.player)
       @returns.retain(told => told.card != sin_bin.card)

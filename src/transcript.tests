@@ -288,6 +288,14 @@ fn Transcript.type_line(edit self, edit rng: random.Rng) -> (Text, Bool) {
 // A line from a scorer who is late with every K, S and G, and keeps changing the latest entry. All
 // the cards are for two players, so that late keys, cards and returns often meet.
 fn Transcript.type_forgetful_line(edit self, edit rng: random.Rng) -> (Text, Bool) {
+  // A red card seldom meets a return that's about to be taken back by chance.
+  early = @back.first_where(card => not @model.has_served(card))
+  if early?.event is some(:card(carded, _)) and rng.below(3) > 0 {
+    red = Event.card(carded, :red)
+    if @model.notes.last()?.event is some(:whistle(_)) { return @type_entry(red, ago: 0) }
+    return ("{@last_number}={keys_for(red)}", @amend(@last_number, red))
+  }
+
   player = Player { side: :home, shirt: u32(rng.below(2)) }
   (kind, points) = [(Kind.convertible, 5), (Kind.conversion, 2)][rng.below(2)]
   method = Method { kind, points: u32(points), name: kind.name }
