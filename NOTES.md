@@ -31,6 +31,7 @@
     moment.
 15. A late K, S or G changes no score, and no entry that's already typed.
 16. A sin bin is served only by play that came after its card was typed.
+17. No return is announced again unless a correction has covered the one before.
 
 ## Other rules
 - The feed runs the length of the wait behind the scorer, returns included. An update has the match

@@ -124,9 +124,8 @@ for any entries, undos and amendments, and any length of wait or sin bin:
   know that a player is sent off, they get a return only if the sin bin had ended first, and only as a
   late entry.
 
-  A return shouldn't be repeated unless a correction has covered it. That's proved except after an
-  amendment, if the player then has a red card within that sin bin. There it can fail: while a late `S`
-  is waiting, amending a waiting entry to that red card repeats the return (see REVIEWS.md).
+  No return is announced again unless a correction has covered it, by taking back the return or its card,
+  by changing the card, or by sending the player off within that sin bin.
 - **The wait.** An entry is published only after the wait that `--hold` gives, in order, and at most
   once. Whenever the time moves on or a line is entered, everything that's due is published. The end
   of the input ends the wait: every standing entry is then published, and no playing time is added.

@@ -1,5 +1,7 @@
 // Decides what followers are told, and when. The feed runs a fixed time behind the scorer, and so
 // anything that's undone within that time leaves no trace.
+part proofs/returns
+
 import ./clock { MatchClock }
 import ./scoresheet {
   Change, Entry, Event, Player, Score, Scoresheet, is_over, latest_entry_has_clock,
@@ -77,14 +79,16 @@ spec fn Update.covers(self, sin_bin: SinBin) -> Bool {
   match @news {
     :return_withdrawn(early) => early.card == sin_bin.card
     :withdrawn(entries) => any entry in entries { entry.number == sin_bin.card }
-    :amended(changes) => any change in changes {
-      change.original.number == sin_bin.card
-        or (change.amended is some(entry)
-          and is_sending_off(entry, sin_bin.player)
-          and entry.clock.played < sin_bin.ends)
-    }
+    :amended(changes) => any change in changes { change_covers(change, sin_bin) }
     :happened(_) | :returned(_) | :returned_earlier(_, _) => false
   }
+}
+
+spec fn change_covers(change: Change, sin_bin: SinBin) -> Bool {
+  change.original.number == sin_bin.card
+    or (change.amended is some(entry)
+      and is_sending_off(entry, sin_bin.player)
+      and entry.clock.played < sin_bin.ends)
 }
 
 // Whether the feed has forgotten just those of the earlier returns that this update covers. Only a
@@ -438,20 +442,23 @@ pub fn Feed.amend(edit self, number: Int, event: Event) -> Update? {
   claim if succeeds { @forgets_just_covered(old @announced_returns, result) }
 
   score_before = @score()
-  spec before = @sheet.entries
+  spec before = self
   changes = @sheet.amend(number, event)
-  prove every card in before {
-    playing_time(@sheet.entries, @published, card.typed_at)
-      == playing_time(before, @published, card.typed_at)
+  seen = changes.filter(change => change.original.number <= @published)
+  prove every change in seen {
+    change.amended is not none or change.original.converts == number
   }
 
-  amended = @sheet.entry(number) else panic("an amended entry still stands")
+  proof amendment_keeps_returns(before, @sheet, seen)
 
-  // The correction covers any return that's no longer true.
-  @announced_returns.retain(sin_bin => not sin_bin.is_ruled_out_by(amended))
-  seen = changes.filter(change => @is_published(change.original))
+  // The correction covers any return that it makes untrue.
+  @announced_returns.retain(sin_bin => sin_bin.survives(seen))
   if seen.is_empty() { return none }
   Update { clock: @clock_for_followers(), news: :amended(seen), score_before, score: @score() }
+}
+
+fn SinBin.survives(self, changes: [Change]) -> Bool {
+  not changes.any(change => change.amended is some(entry) and @is_ruled_out_by(entry))
 }
 
 // There's no return if the card is no longer this player's yellow, or a sending-off came first.
