@@ -135,3 +135,9 @@ test "what's still waiting is published when the input ends" {
   desk.finish()
   expect desk.take_outputs() is [:note(_), :update(_)]
 }
+
+test "a U after a ? has the note that it would have had without it" {
+  typed = ["K", "N7Y", each("V99T", "2=N2Y", "V3T", "U")]
+  expect last_notes(typed + ["?", "U"]) == last_notes(typed + ["U"])
+  expect last_notes(typed + ["?", "?", "U", "?", "U"]) == last_notes(typed + ["U", "U"])
+}

@@ -809,3 +809,19 @@ test "entries that are amended and then erased leave one return" with scenarios 
     ]
   })
 }
+
+test "a ? after a refused line or an amendment doesn't let a U undo a good entry" with scenarios {
+  with_tool(() => {
+    keys = "0:00 K\n1:00 N7Y\n1:50 V99T\n1:52 ?\n1:55 U\n2:00 V3T\n2:10 2=N2Y\n2:12 ?\n2:14 U\n"
+      + "2:20 ?\n2:30 U\n"
+    result = run_command("match --replay", input: keys)
+    expect result.exit_code == 1
+    expect result.stdout.lines() == [
+      "[1st half, 0:00] 1st half kicks off. Namatakula 0, Votua 0.",
+      "[1st half, 1:00] Yellow card for Waisea Koroi (Namatakula). Off for 2:00 of playing time. Namatakula 0, Votua 0.",
+      "[1st half, 2:00] Try by Nemani Tabua (Votua). Votua take the lead. Namatakula 0, Votua 5.",
+      `[1st half, 2:05] CORRECTION: "Yellow card for Waisea Koroi (Namatakula)" (1st half, 1:00) should read "Yellow card for Jone Vakalolo (Namatakula)". Namatakula 0, Votua 5.`,
+      `[1st half, 2:25] CORRECTION: please disregard "Try by Nemani Tabua (Votua)" (1st half, 2:00). The scores are level. Namatakula 0, Votua 0.`,
+    ]
+  })
+}
