@@ -149,6 +149,9 @@ fn Desk.publish_due(edit self) {
 }
 
 fn Desk.run(edit self, command: Command) {
+  // A ? only prints, so it can't change what any later line does.
+  claim if command is :show_status { identical(self, Desk { ..old self, outputs: @outputs }) }
+
   match command {
     :record(event) => @record(event, ago: 0s)
     :record_late(whistle, ago) => @record(:whistle(whistle), ago)

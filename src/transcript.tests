@@ -358,7 +358,10 @@ fn random_script(seed: u32, hold: Int, sin_bin_seconds: Int, is_forgetful: Bool 
       transcript.type_line(edit rng)
     }
 
-    transcript.ignores_undo = not is_accepted or keys.contains("=")
+    if keys != "?" {
+      transcript.ignores_undo = not is_accepted or keys.contains("=")
+    }
+
     transcript.catch_up(now - hold)
     steps.push(Step { second: now, keys, is_refused: not is_accepted, published: transcript.text })
   }
