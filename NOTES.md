@@ -79,7 +79,8 @@
 - K, S, G and another F are refused at full time, with a hint that H reopens the match. A K there may
   be meant for the tournament's next match.
 - A plain U straight after a refused line undoes nothing, since it's probably meant for the typo. Nor
-  does one straight after an amendment, which can only be amended again.
+  does one straight after an amendment, which can only be amended again. A `?` in between makes no
+  difference, unless it's a replay's line that's itself refused for its time.
 - The clock counts up from 0:00 in each half, and the scorer ends the half. K after the second half
   starts extra time.
 - Scores and cards are refused before the kick-off. At half-time and after full time, they're

@@ -131,7 +131,8 @@ for any entries, undos and amendments, and any length of wait or sin bin:
   of the input ends the wait: every standing entry is then published, and no playing time is added.
 - **Undo.** A numbered undo is always tried, whatever came before it, and never refused for a score.
   It removes just that entry and its conversion. A published entry never goes without a correction
-  that names it, and a correction names no entry that was still waiting.
+  that names it, and a correction names no entry that was still waiting. A `?` only prints, so it doesn't
+  change what the next plain `U` does.
 - **Amending.** The entry becomes what was typed, and its conversion stays, moves or goes as described
   above. No entry gets another number or clock, no other entry is lost or says anything else, and a
   refused amendment changes none. Afterward, the rules above for conversions and the sin bin still hold

@@ -158,7 +158,7 @@ fn Desk.run(edit self, command: Command) {
     :amend(number, event) => @amend(number, event)
     :undo(number) => @undo(number)
     :undo_latest => @undo_latest()
-    :show_status => @show_status()
+    :show_status => return @show_status()
   }
 
   @last_line = if command is :amend(_, _) { :amendment } else { :ordinary }
