@@ -1,5 +1,6 @@
 // Updates go to standard output, and everything that's meant for the scorer to standard error.
 import cli
+import exec { Exec }
 import io
 import queue
 import sockets
@@ -160,6 +161,12 @@ fn run(options: Options) -> u8 {
   claim before Desk.publish(_, update) {
     came_from_feed(update) and after Desk.publish returned _ { came_from_feed(update) }
   }
+
+  // An ordinary print blocks every task, so lines that were typed meanwhile would be timed late.
+  // There's none during a match, unless the system gives no other way to write to standard error.
+  claim never uses Stdout except [io.write_stdout]
+  claim never uses Log except [io.print_error]
+  claim before io.print_error(_) { Exec.standard_stream(:error) returned :failed(_) }
 
   var desk = Desk.new(read_setup(options.files), options.hold)
   read_entries(edit desk, options) catch e {
