@@ -13,7 +13,8 @@
 1. The score in an update is the sum of the scoring entries that have been published and still stand.
 2. A conversion counts only after that team's try, once for each try, and never outlives the try.
 3. A sin bin runs on playing time: stoppages and half-time don't shorten it.
-4. Nothing is published before its wait is over, so an entry that's undone in time is never seen.
+4. Nothing is published before its wait is over, so an entry that's undone in time is never seen,
+   however slow the screen or the updates are.
 5. Undoing something that's been published always produces a correction.
 6. Every entry that stands is published, once, in the order it was typed.
 7. No update's clock is earlier than a published entry that still stands.
@@ -40,9 +41,10 @@
 - When the input ends, no undo can come, so every wait is over. The match clock goes no further, and a
   player who is still in the sin bin isn't announced as back.
 - A signal or a failed read ends the input too, live or in a replay, and a half-typed line is dropped.
-  After a signal, the program gives up on updates that can't be written within five seconds.
+  After a signal, the program still waits for notes that are held up, but gives up at an update that
+  can't be written within five seconds.
 - The program reads ordinary lines, so the terminal's own keys still act. Ctrl-S freezes the scorer's
-  notes, and entries that are typed before Ctrl-Q can get a late clock.
+  notes until Ctrl-Q.
 - A conversion has to be the next scoring entry after its try, with no kick-off between. A late K
   whose moment is before the try was typed isn't between them, but one at the very same moment is. The
   try keeps its label.
@@ -94,6 +96,4 @@
 - The sin bin is 2:00 unless a file sets it.
 - Keys may be in either case. Blank lines, and lines that start with #, are skipped.
 - No team can have the letter U, and no scoring code can be Y or R.
-- If updates are slow to be written, the scorer's notes wait behind them, but each entry keeps the time
-  at which it was typed.
 - The clock ignores changes to the computer's date, and keeps running while the computer is asleep.

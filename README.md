@@ -13,6 +13,11 @@ Type `K`, and later `N7T`, each followed by Enter. Followers get lines like this
 Updates go to standard output, to be piped to whatever sends them on. The scorer sees each entry's
 number, or why it was refused, at once on standard error. Nothing is saved.
 
+If the notes are held up, by Ctrl-S or a full pipe, **the updates wait too**, until the notes flow again.
+Likewise, notes wait behind slow updates. Each line that's typed meanwhile keeps its own time, so an undo
+within the wait still erases its entry, and everything then comes out in order. The exception is a
+standard error that the system won't let the program open a second time: a stall there makes lines late.
+
 End the program with Ctrl-D, which publishes what's still waiting, as the scorer's note for an `F`
 says. Ctrl-C tries to as well, but it also ends any program that the updates are piped to, and then the
 waiting ones are lost.

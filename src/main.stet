@@ -9,6 +9,7 @@ import tasks
 import unix
 import ./desk { Desk, Output }
 import ./feed { Feed, Update }
+import ./screen { Screen }
 import ./setup { Draft, Setup }
 
 // How often the feed is checked while nothing is being typed.
@@ -16,6 +17,9 @@ const tick = 100ms
 
 // How many lines are read ahead of a slow write. Reading then pauses, and nothing is lost.
 const max_backlog = 10_000
+
+// How long an update may take after a signal. `as_cleanup` allows the same to one that has begun.
+const time_to_write = 5s
 
 type Files = List<cli.File> where it.size > 0
 type Hold = Duration where it >= 0s, "can't be negative"
@@ -59,7 +63,7 @@ spec fn for_followers(outputs: [Output]) -> [u8] {
 }
 
 // This goes on after a signal, which cancels only the reading of input.
-fn print_outputs(edit desk: Desk) {
+fn print_outputs(edit desk: Desk, screen: Screen) {
   // Standard output gets each update once and in order, and none of the scorer's notes.
   claim if succeeds {
     any Desk.take_outputs returned taken { io.printed() == for_followers(taken) }
@@ -70,11 +74,20 @@ fn print_outputs(edit desk: Desk) {
     invariant io.printed() == for_followers(outputs[..done])
 
     match output {
-      :note(text) => io.print_error("  > {text}")
-      :update(text) => as_cleanup(() => io.write_stdout("{text}\n")) catch e {
+      :note(text) => screen.show(text)
+      :update(text) => write_update("{text}\n") catch e {
         fail Failure.lost_output("updates are no longer being published: {e.unquoted()}")
       }
     }
+  }
+}
+
+// After a signal, each update gets its own time, since the notes before it may have been held up.
+fn write_update(line: Str) {
+  if tasks.is_canceled() {
+    tasks.uncanceled(time_to_write, () => io.write_stdout(line))
+  } else {
+    as_cleanup(() => io.write_stdout(line))
   }
 }
 
@@ -105,7 +118,7 @@ fn queue_lines(backlog: fn(take queue.Request<Typed>) -> queue.Response<Typed>) 
 
 // Waits for a line. If none is typed for a tick, a blank one moves the time on.
 fn next_line(backlog: fn(take queue.Request<Typed>) -> queue.Response<Typed>) -> Typed? {
-  _ = as_cleanup(() => tasks.limit_waits(tick, () => queue.wait_for_item(backlog)))
+  _ = tasks.uncanceled(tick, () => queue.wait_for_item(backlog))
   match queue.try_pop(backlog) {
     :ok(typed) => typed
     :not_yet => typed_now("")
@@ -114,14 +127,14 @@ fn next_line(backlog: fn(take queue.Request<Typed>) -> queue.Response<Typed>) ->
 }
 
 // Lines are timed in a task of their own, so that a slow write can't change the match clock.
-fn follow_live(edit desk: Desk) {
+fn follow_live(edit desk: Desk, screen: Screen) {
   started = real_time()
   (_, failure) = queue.Queue<Typed>.new(max_backlog).with_handle(backlog => {
     tasks.all(
       () => while next_line(backlog) is some(typed) {
         desk.advance_to(typed.at - started)
         desk.enter(typed.line)
-        print_outputs(edit desk)
+        print_outputs(edit desk, screen)
       },
       () => queue_lines(backlog),
     )
@@ -130,18 +143,18 @@ fn follow_live(edit desk: Desk) {
   if failure is some(e) { fail e }
 }
 
-fn replay(edit desk: Desk) {
+fn replay(edit desk: Desk, screen: Screen) {
   each_line(line => {
     desk.enter_timed(line)
-    print_outputs(edit desk)
+    print_outputs(edit desk, screen)
   })
 }
 
-fn read_entries(edit desk: Desk, options: Options) {
+fn read_entries(edit desk: Desk, screen: Screen, options: Options) {
   // The wait isn't cut short while an undo can still come.
   claim Feed.stop_waiting never called
 
-  if options.replay { replay(edit desk) } else { follow_live(edit desk) }
+  if options.replay { replay(edit desk, screen) } else { follow_live(edit desk, screen) }
 }
 
 spec fn came_from_feed(update: Update) -> Bool {
@@ -169,19 +182,20 @@ fn run(options: Options) -> u8 {
   claim before io.print_error(_) { Exec.standard_stream(:error) returned :failed(_) }
 
   var desk = Desk.new(read_setup(options.files), options.hold)
-  read_entries(edit desk, options) catch e {
-    if e is :bad_input(_) { finish(edit desk) }
+  screen = Screen.open()
+  read_entries(edit desk, screen, options) catch e {
+    if e is :bad_input(_) { finish(edit desk, screen) }
     fail e
   }
 
-  finish(edit desk)
+  finish(edit desk, screen)
   if desk.has_refused_any { 1 } else { 0 }
 }
 
 // However the input ends, the entries that were still waiting are published.
-fn finish(edit desk: Desk) {
+fn finish(edit desk: Desk, screen: Screen) {
   desk.finish()
-  print_outputs(edit desk)
+  print_outputs(edit desk, screen)
 }
 
 fn report(failure: Failure) -> u8 {

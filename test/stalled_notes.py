@@ -4,6 +4,7 @@ import os
 import pty
 import re
 import select
+import signal
 import subprocess
 import time
 from concurrent.futures import ThreadPoolExecutor
@@ -51,7 +52,7 @@ def fill(pipe):
 def play(keys, notes, stall):
     before_kick_off = time.monotonic()
     os.write(keys, b"K\n")
-    read_until(notes, "kicks off")
+    read_until(notes, "1st half kicks off")
     after_kick_off = time.monotonic()
     stall()
 
@@ -92,13 +93,17 @@ def frozen_terminal(shows_updates):
         check(screen + "\n" + piped.decode(), typed_at)
 
 
-def full_pipe():
+def full_pipe(is_terminated=False):
     notes, pipe = os.pipe()
     with running(stdin=subprocess.PIPE, stdout=subprocess.PIPE, stderr=pipe) as process:
         typed_at = play(process.stdin.fileno(), notes, lambda: fill(pipe))
+        if is_terminated:
+            process.terminate()
+            time.sleep(6)  # longer than an update may take after a signal
         screen = read_until(notes, NOTES[-1] + "\n")
         piped = process.communicate(timeout=30)[0]
-        assert process.returncode == 0
+        assert process.returncode == (-signal.SIGTERM if is_terminated else 0)
+        assert screen.splitlines() == NOTES, screen
         check(screen + piped.decode(), typed_at)
 
 
@@ -110,6 +115,7 @@ with ThreadPoolExecutor() as pool:
         pool.submit(frozen_terminal, shows_updates=False),
         pool.submit(frozen_terminal, shows_updates=True),
         pool.submit(full_pipe),
+        pool.submit(full_pipe, is_terminated=True),
     ]
     for run in runs:
         run.result()
