@@ -15,9 +15,6 @@ import ./setup { Draft, Setup }
 // How often the feed is checked while nothing is being typed.
 const tick = 100ms
 
-// How many lines are read ahead of a slow write. Reading then pauses, and nothing is lost.
-const max_backlog = 10_000
-
 // How long an update may take after a signal. `as_cleanup` allows the same to one that has begun.
 const time_to_write = 5s
 
@@ -126,10 +123,11 @@ fn next_line(backlog: fn(take queue.Request<Typed>) -> queue.Response<Typed>) ->
   }
 }
 
-// Lines are timed in a task of their own, so that a slow write can't change the match clock.
+// Lines are timed in a task of their own, so that a slow write can't change the match clock. The
+// backlog has no limit, since a line that had to wait for room would be timed late.
 fn follow_live(edit desk: Desk, screen: Screen) {
   started = real_time()
-  (_, failure) = queue.Queue<Typed>.new(max_backlog).with_handle(backlog => {
+  (_, failure) = queue.Queue<Typed>.new(Size.largest()).with_handle(backlog => {
     tasks.all(
       () => while next_line(backlog) is some(typed) {
         desk.advance_to(typed.at - started)

@@ -18,7 +18,7 @@ test "$(grep -c 'CORRECTION' updates)" = 1667
 test "$(wc -l < updates)" -eq $((1667 * 4 + 2))
 test "$(tail -n 1 updates)" = "[Full time] The match is over. Ba win. Ba 11669, Nadi 0."
 
-# Live, more lines than are read ahead arrive at once. None may be lost.
+# Live, 40,000 lines arrive at once. None may be lost.
 awk 'BEGIN { print "K"; for (i = 0; i < 20000; i++) print "B1T\nU"; print "A1T\nF" }' > keys
 "$PROGRAM" match --hold 1h < keys > updates 2> notes
 test "$(grep -c 'Erased' notes)" = 20000

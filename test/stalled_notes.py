@@ -49,7 +49,7 @@ def fill(pipe):
 
 # Types a match, and stalls the notes from just after the kick-off until 0:07. Returns the earliest
 # and the latest match clock at which each standing entry can have been typed.
-def play(keys, notes, stall):
+def play(keys, notes, stall, blank_lines=0):
     before_kick_off = time.monotonic()
     os.write(keys, b"K\n")
     read_until(notes, "1st half kicks off")
@@ -62,7 +62,7 @@ def play(keys, notes, stall):
         os.write(keys, line)
         return earliest, time.monotonic() - before_kick_off
 
-    type_after(0, b"AT\n")
+    type_after(0, b"AT\n" + b"\n" * blank_lines)
     type_after(0.5, b"U\n")
     first = type_after(0.5, b"A1T\n")
     second = type_after(2, b"B1T\n")
@@ -93,10 +93,10 @@ def frozen_terminal(shows_updates):
         check(screen + "\n" + piped.decode(), typed_at)
 
 
-def full_pipe(is_terminated=False):
+def full_pipe(is_terminated=False, blank_lines=0):
     notes, pipe = os.pipe()
     with running(stdin=subprocess.PIPE, stdout=subprocess.PIPE, stderr=pipe) as process:
-        typed_at = play(process.stdin.fileno(), notes, lambda: fill(pipe))
+        typed_at = play(process.stdin.fileno(), notes, lambda: fill(pipe), blank_lines)
         if is_terminated:
             process.terminate()
             time.sleep(6)  # longer than an update may take after a signal
@@ -115,6 +115,7 @@ with ThreadPoolExecutor() as pool:
         pool.submit(frozen_terminal, shows_updates=False),
         pool.submit(frozen_terminal, shows_updates=True),
         pool.submit(full_pipe),
+        pool.submit(full_pipe, blank_lines=20_000),
         pool.submit(full_pipe, is_terminated=True),
     ]
     for run in runs:
