@@ -1,13 +1,7 @@
 # Notes
 
 ## Open questions
-1. What should a late S do if it reaches back past a score or a card? After a try at 1:50, `S-20` at
-   2:00 would be published at 1:40, and the try has to stay as it is. The ticket doesn't refuse that,
-   but it breaks rule 7, so it's refused. The scorer can type `S-10`, or undo the try and type it again
-   after the `S-20`. To accept it, rule 7 would need an exception.
-2. Should a late S that's still waiting hold back a return that it makes early? Followers hear nothing
-   of its effects until it's published, so it doesn't. If a sin bin ends at 3:00 and `S-30` is typed at
-   3:02, they get the return at 3:05 and its correction at 3:07.
+None.
 
 ## Rules that must always hold
 1. The score in an update is the sum of the scoring entries that have been published and still stand.
@@ -69,10 +63,13 @@
   seconds, spaces may surround the `-`, and `-0` is the plain key. H and F take no number, not even 0.
 - A late key is refused where the plain key would be, or if its moment is before the program started
   (0:00 in a replay) or before that of the latest standing clock entry. A late S is also refused if its
-  clock is before that of a standing score or card, even one that's waiting. A tie is always allowed.
+  clock is before that of a standing score or card, even one that's waiting, since it would break rule 7.
+  A tie is always allowed.
 - A late key waits from when it's typed, and until it's published the feed runs as if it hadn't been. A
-  return that it brings about follows its line, with the time at which the sin bin ended. One that it
-  makes early is corrected just before its line, with the same clock.
+  return that it brings about follows its line, with the time at which the sin bin ended.
+- A late S that's waiting holds back no return. One that it makes early is corrected just before its
+  line, with the same clock. If a sin bin ends at 3:00 and `S-30` is typed at 3:02, followers get the
+  return at 3:05 and its correction at 3:07.
 - A clock entry (K, S, G, H or F) can be undone only while it's the latest. The clock is then as if it
   had never been typed, and a return that turns out to be early is corrected.
 - The H that reopens a match is a clock entry too, and undoing it puts the match back at full time. The

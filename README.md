@@ -161,6 +161,8 @@ matches are run with a slow reader of the updates, and are cut off by each signa
 
 Tested by examples: mistakes in the files and the keystrokes, the scorer's notes, which entry a
 refused amendment names, exit codes, a simulated sleep of the computer, and matches of 10,000 lines.
+That lines keep their times while the notes are held up is tested on a real frozen terminal and a real
+full pipe, by a script that needs Python 3.
 
 Checked at run time: that time never goes backward, that the wait isn't negative, that the sin bin is
 above zero, that a return follows a kick-off, that a shirt number that's printed is in the squad, that
