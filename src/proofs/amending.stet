@@ -101,7 +101,6 @@ proof fn amendment_keeps_clocks(sheet: Scoresheet, replacement: Entry) {
       and is_in_play(amended, entry.number - 1) == is_in_play(sheet.entries, entry.number - 1)
       and entry.clock.half == amended.count(other => is_kick_off_by(other, entry.number))
   } by {
-    amendment_keeps_playing_time(sheet.entries, replacement, entry.number, entry.happened_at)
     amendment_keeps_phase(sheet.entries, replacement, entry.number)
     amendment_keeps_phase(sheet.entries, replacement, entry.number - 1)
   }

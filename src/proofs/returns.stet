@@ -38,10 +38,4 @@ proof fn amendment_keeps_returns(feed: Feed, amended: Scoresheet, seen: List<Cha
       if a.card == b.card { a == b }
     }
   }
-
-  prove every a in feed.sheet.entries {
-    every b in feed.sheet.entries {
-      if a.number == b.number { a == b }
-    }
-  }
 }

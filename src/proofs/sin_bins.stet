@@ -57,7 +57,6 @@ pub proof fn next_entry_keeps_sin_bin(sheet: Scoresheet, number: Int, next: Entr
   before_whistles(sheet.entries, number, next.number, next.happened_at)
   if next.happened_at < card.typed_at {
     playing_time_grows(sheet.entries, number, next.happened_at, card.typed_at)
-    playing_time_grows(sheet.entries, next.number, next.happened_at, card.typed_at)
   } else {
     before_whistles(sheet.entries, number, next.number, card.typed_at)
   }
