@@ -72,6 +72,7 @@ pub fn Desk.enter(edit self, line: Str) {
   }
 
   claim Feed.record.calls.size <= 1
+  claim if shorthand.parse returned :show_status { @last_line == old @last_line }
 
   // A line undoes or amends at most what it asks for, and every correction that results is
   // published.

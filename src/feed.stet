@@ -184,15 +184,20 @@ pub fn Feed.new(sin_bin: Duration, hold: Duration) -> Feed {
 
 pub fn Feed.advance_to(edit self, now: Duration) {
   require now >= @now
+  claim @announced_returns == old @announced_returns
 
   @now = now
 }
 
 // Makes every entry due, without letting any time pass in the match.
-pub fn Feed.stop_waiting(edit self) { @hold = 0s }
+pub fn Feed.stop_waiting(edit self) {
+  claim @announced_returns == old @announced_returns
+
+  @hold = 0s
+}
 
 pub fn Feed.record(edit self, event: Event, ago: Duration = 0s) -> Entry {
-  claim @published == old @published
+  claim @published == old @published and @announced_returns == old @announced_returns
   claim if succeeds { result.typed_at == @now and result.number > @published }
   claim Scoresheet.record(event: event, ago: ago) called and Scoresheet.record.calls.size == 1
 
@@ -395,7 +400,7 @@ pub fn Feed.undo(edit self, number: Int) -> Update? {
 
   if seen.is_empty() { return none }
 
-  // Without a late whistle, a sin bin may begin and end at another playing time.
+  // If a late whistle went back past a card, its undo moves the sin bin to another playing time.
   if seen.any(entry => entry.event is :whistle(_)) {
     @announced_returns = @announced_returns.map(sin_bin => {
       card = @sheet.entry(sin_bin.card) else panic("an announced return's card still stands")

@@ -822,8 +822,7 @@ fn Scoresheet.check_entries_after(self, number: Int, entries: [Entry]) {
     if entry.number > number { could_be_typed(entry, entries, @sin_bin) }
   }
 
-  // What decides who is off is kept apart, so that each entry doesn't search the whole match for
-  // it.
+  // What decides who is off is kept apart, so that no entry has to search the whole match.
   var deciding = List<Entry>()
   for index, entry in entries {
     invariant every done in entries[..index] {
