@@ -1,6 +1,7 @@
 // The entries that still stand, and the rules of rugby that say what may be added to them.
 // A time such as `now` is real time since the program started.
-part scoresheet/amending, scoresheet/undoing
+part scoresheet/playing_time, scoresheet/cards, scoresheet/conversions
+part scoresheet/undoing, scoresheet/amending
 part proofs/amending, proofs/playing_time, proofs/sin_bins
 
 import ./clock { MatchClock, Phase, Whistle }
@@ -161,143 +162,10 @@ pub type Scoresheet {
     }
   }
 
-// Whether no score or kick-off comes between a try and the entry with this number. A kick-off that
-// went before the try was typed doesn't.
-spec fn is_chance_open(entries: [Entry], touchdown: Entry, number: Int) -> Bool {
-  every entry in entries {
-    if touchdown.number < entry.number < number {
-      entry.event is not :score(_)
-        and (entry.event is not :whistle(:kick_off) or entry.happened_at < touchdown.typed_at)
-    }
-  }
-}
-
-// Whether the entry with this number could convert a try by this team.
-spec fn has_try_waiting(entries: [Entry], side: Side, number: Int) -> Bool {
-  any touchdown in entries {
-    touchdown.number < number
-      and touchdown.event is :score(scoring)
-      and scoring.method.kind is :convertible
-      and scoring.side == side
-      and is_chance_open(entries, touchdown, number)
-  }
-}
-
-// Whether this entry, if it's a conversion, has a try by its team to convert.
-spec fn has_its_try(entry: Entry, entries: [Entry]) -> Bool {
-  :score(kick) = entry.event else return true
-  kick.method.kind is not :conversion or has_try_waiting(entries, kick.side, entry.number)
-}
-
-spec fn Event.names(self, player: Player) -> Bool {
-  match self {
-    :whistle(_) => false
-    :score(scoring) => scoring.side == player.side and scoring.shirt == player.shirt
-    :card(carded, _) => carded == player
-  }
-}
-
-// Nothing follows a sending-off, only a red card comes during a sin bin, and a yellow card is a
-// second one just when the player has an earlier one.
-spec fn obeys_cards(entry: Entry, entries: [Entry], sin_bin: Duration) -> Bool {
-  (every card in entries {
-    if card.number < entry.number
-        and card.event is :card(player, shown)
-        and entry.event.names(player) {
-      shown is :yellow
-        and entry.event is not :card(_, :yellow)
-        and (entry.event is :card(_, :red)
-          or entry.clock.played.micros() >= sin_bin_end(entries, entry.number, card, sin_bin))
-    }
-  })
-    and if entry.event is :card(player, :second_yellow) {
-      any card in entries {
-        card.number < entry.number and card.event == :card(player, :yellow)
-      }
-    }
-}
-
-spec fn is_kick_off_by(entry: Entry, number: Int) -> Bool {
-  entry.event is :whistle(:kick_off) and entry.number <= number
-}
-
-// Whether this whistle comes after the entry numbered `from`, and no later than the one numbered
-// `to`.
-spec fn is_blown_between(entries: [Entry], whistle: Whistle, from: Int, to: Int) -> Bool {
-  any entry in entries {
-    entry.event == :whistle(whistle) and from < entry.number <= to
-  }
-}
-
-// Whether the entries up to this number have a final whistle that no reopening has followed.
-pub spec fn is_over(entries: [Entry], number: Int) -> Bool {
-  any end in entries {
-    end.event is :whistle(:full_time)
-      and end.number <= number
-      and not is_blown_between(entries, :reopen, end.number, number)
-  }
-}
-
-// The microseconds of play up to a time, going by the entries up to this number: all the real time
-// from each kick-off or restart to the next whistle. It doesn't read when a whistle was typed, so a
-// late one counts as the plain key would have. Nor does it read the clocks, which are judged by it.
-pub spec fn playing_time(entries: [Entry], number: Int, time: Duration) -> Int {
-  claim 0 <= result
-  claim if every entry in entries { entry.number > number } { result == 0 }
-  claim if time >= 0s and every entry in entries { entry.happened_at >= 0s } {
-    result <= time.micros()
-  }
-
-  last = entries.last() else return 0
-  earlier = entries[..entries.size - 1]
-  if last.event is not :whistle(_) or last.number > number or last.happened_at > time {
-    return playing_time(earlier, number, time)
-  }
-
-  since = if last.event is :whistle(:kick_off | :restart) {
-    time.micros() - last.happened_at.micros()
-  } else {
-    0
-  }
-
-  playing_time(earlier, number, last.happened_at) + since
-}
-
-// The microseconds of play by which a card is served, going by the entries up to this number. Only
-// play after the card was typed counts. Like any sum of Durations, it's clamped at 2^60.
-pub spec fn sin_bin_end(entries: [Entry], number: Int, card: Entry, sin_bin: Duration) -> Int {
-  min(playing_time(entries, number, card.typed_at) + sin_bin.micros(), 1 << 60)
-}
-
-// Whether a time is no earlier than any whistle up to the entry with this number.
-spec fn follows_whistles(entries: [Entry], number: Int, time: Duration) -> Bool {
-  time >= 0s and every entry in entries {
-    if entry.number <= number and entry.event is :whistle(_) { entry.happened_at <= time }
-  }
-}
-
-// Whether the latest whistle, up to the entry with this number, was a kick-off or a restart.
-spec fn is_in_play(entries: [Entry], number: Int) -> Bool {
-  last = entries.last() else return false
-  if last.event is :whistle(whistle) and last.number <= number {
-    return whistle is :kick_off | :restart
-  }
-
-  is_in_play(entries[..entries.size - 1], number)
-}
-
 pub fn Scoresheet.new(sin_bin: Duration) -> Scoresheet {
   require sin_bin > 0s
 
   Scoresheet { sin_bin }
-}
-
-fn Event.is_try_for(self, side: Side) -> Bool {
-  self is :score(scoring) and scoring.method.kind is :convertible and scoring.side == side
-}
-
-pub fn Event.sends_off(self, player: Player) -> Bool {
-  self is :card(carded, :second_yellow | :red) and carded == player
 }
 
 fn Event.points_for(self, side: Side) -> u32 {
@@ -315,45 +183,6 @@ pub fn Scoresheet.score_through(self, number: Int) -> Score {
 
 fn Scoresheet.points_through(self, number: Int, side: Side) -> Int {
   @entries.sum(entry => if entry.number <= number { Int(entry.event.points_for(side)) } else { 0 })
-}
-
-// The clock at a time that's no earlier than the latest whistle.
-pub fn Scoresheet.clock_at(self, time: Duration) -> MatchClock {
-  claim if follows_whistles(@entries, @last_number, time) {
-    result.played.micros() == playing_time(@entries, @last_number, time)
-  }
-
-  claim (result.phase is :running) == is_in_play(@entries, @last_number)
-
-  entry = @entries.last() else return MatchClock {}
-  proof latest_entry_has_clock(self, entry, @last_number, time)
-  entry.clock_at(time)
-}
-
-// The clock at another time, if no whistle comes between this entry and then.
-pub fn Entry.clock_at(self, time: Duration) -> MatchClock {
-  @clock.after_waiting(time - @happened_at)
-}
-
-// The clock as it first reached this playing time, going by the entries up to this number. The time
-// has to be after a kick-off.
-pub fn Scoresheet.clock_when_played(self, number: Int, played: Duration) -> MatchClock {
-  claim result.played == played
-
-  // A time that ends on a whistle belongs to the play before the whistle.
-  claim every time: Duration {
-    if playing_time(@entries, number, time) >= played.micros() { result.phase is :running }
-  }
-
-  entry = @entries.last_where(entry => entry.number <= number and entry.clock.played < played)
-    else panic("play has begun")
-  prove every time: Duration {
-    if playing_time(@entries, number, time) >= played.micros() { entry.clock.phase is :running }
-  } by {
-    reached_in_play(self, entry, number, played, time)
-  }
-
-  MatchClock { ..entry.clock, played }
 }
 
 // Scores are accepted at half-time and full time, which is when the scorer can check with the
@@ -488,91 +317,4 @@ fn Scoresheet.check_reaches_back(self, time: Duration, clock: MatchClock) {
   if @entries.last() is some(latest) and clock.played < latest.clock.played {
     fail Refusal.behind_entry(latest.number)
   }
-}
-
-// The playing time at which a yellow card has been served, going by the entries up to this number.
-pub fn Scoresheet.return_time(self, number: Int, card: Entry) -> Duration {
-  claim if @entries.has(card) and card.number <= number {
-    result.micros() == sin_bin_end(@entries, number, card, @sin_bin)
-  }
-
-  count = @entries.partition_point(entry => entry.number <= number)
-  proof cards_are_timed(self, count, number)
-  played_when_typed(card, @entries[..count]) + @sin_bin
-}
-
-// This is more than the card's own clock if a late K or G shows that play had already resumed.
-fn played_when_typed(card: Entry, entries: [Entry]) -> Duration {
-  latest = entries.last_where(entry => entry.goes_back_past(card)) else card
-  latest.clock_at(card.typed_at).played
-}
-
-// Whether this is a late whistle that was typed after the other entry, but went before it.
-fn Entry.goes_back_past(self, other: Entry) -> Bool {
-  @number > other.number and @happened_at < other.typed_at
-}
-
-// The event as it's recorded after some entries, of which only the cards matter, and the whistles
-// that go back past one.
-fn Scoresheet.allowed_by_cards(self, event: Event, clock: MatchClock, earlier: [Entry]) -> Event {
-  if event is :card(player, card) {
-    return :card(player, @card_to_show(player, card, clock, earlier))
-  }
-
-  if event is :score(scoring) and scoring.shirt is some(shirt) {
-    @check_on_field(Player { side: scoring.side, shirt }, clock, earlier)
-  }
-
-  event
-}
-
-fn check_not_sent_off(player: Player, earlier: [Entry]) {
-  if earlier.any(entry => entry.event.sends_off(player)) { fail Refusal.sent_off(player) }
-}
-
-fn Scoresheet.check_on_field(self, player: Player, clock: MatchClock, earlier: [Entry]) {
-  claim succeeds == every entry in earlier {
-    if entry.event is :card(carded, card) and carded == player {
-      card is :yellow and clock.played >= played_when_typed(entry, earlier) + @sin_bin
-    }
-  }
-
-  check_not_sent_off(player, earlier)
-  for entry in earlier {
-    if entry.event == :card(player, :yellow) {
-      ends = played_when_typed(entry, earlier) + @sin_bin
-      if clock.played < ends { fail Refusal.in_sin_bin(player, ends - clock.played) }
-    }
-  }
-}
-
-// A yellow card can be raised to a red while it's being served. Another yellow then is more likely
-// to be the same card typed twice.
-fn Scoresheet.card_to_show(
-  self,
-  player: Player,
-  card: Card,
-  clock: MatchClock,
-  earlier: [Entry],
-) -> Card {
-  check_not_sent_off(player, earlier)
-  if card is :red { return :red }
-  @check_on_field(player, clock, earlier)
-  if earlier.any(entry => entry.event == :card(player, :yellow)) { :second_yellow } else { :yellow }
-}
-
-// For a conversion, its try's number. The chance to convert a try ends with the next score,
-// conversion attempt or kick-off, though not with a late K that went before the try was typed.
-fn try_converted_by(event: Event, earlier: [Entry]) -> Int? {
-  :score(kick) = event else return none
-  if kick.method.kind is not :conversion { return none }
-  index =
-    earlier.find_last_where(entry => entry.event is :score(_)) else fail Refusal.no_try(kick.side)
-  latest = earlier[index]
-  has_kicked_off = earlier[index + 1..].any(entry => {
-    entry.event is :whistle(:kick_off) and entry.happened_at >= latest.typed_at
-  })
-
-  if has_kicked_off or not latest.event.is_try_for(kick.side) { fail Refusal.no_try(kick.side) }
-  latest.number
 }

@@ -20,12 +20,6 @@ spec fn is_in_order(entries: [Entry]) -> Bool {
   }
 }
 
-spec fn has_same_play(entries: [Entry], others: [Entry]) -> Bool {
-  every number: Int, time: Duration {
-    playing_time(entries, number, time) == playing_time(others, number, time)
-  }
-}
-
 proof fn amendment_keeps_order(entries: [Entry], replacement: Entry) {
   require is_in_order(entries)
   claim is_in_order(with_amendment(entries, replacement))
@@ -103,19 +97,6 @@ proof fn amendment_keeps_clocks(sheet: Scoresheet, replacement: Entry) {
   } by {
     amendment_keeps_phase(sheet.entries, replacement, entry.number)
     amendment_keeps_phase(sheet.entries, replacement, entry.number - 1)
-  }
-}
-
-// Whether an entry's `converts` is what it should be.
-spec fn is_linked(entry: Entry, entries: [Entry]) -> Bool {
-  if entry.event is :score(kick) and kick.method.kind is :conversion {
-    entry.converts is some(number) and number < entry.number and any other in entries {
-      other.number == number
-        and other.event.is_try_for(kick.side)
-        and is_chance_open(entries, other, entry.number)
-    }
-  } else {
-    entry.converts is none
   }
 }
 
