@@ -1,7 +1,8 @@
-// The entries that still stand, and the rules of rugby that say what may be added to them.
-// A time such as `now` is real time since the program started.
+// The entries that still stand, and what's always true of them. The parts in scoresheet/ have the
+// rules of rugby, and the three ways to change a sheet. A time such as `now` is real time since the
+// program started.
 part scoresheet/playing_time, scoresheet/cards, scoresheet/conversions
-part scoresheet/undoing, scoresheet/amending
+part scoresheet/recording, scoresheet/undoing, scoresheet/amending
 part proofs/amending, proofs/playing_time, proofs/sin_bins
 
 import ./clock { MatchClock, Phase, Whistle }
@@ -51,9 +52,15 @@ pub type Scoresheet {
   pub readonly last_number: Int = 0,
 }
   claim @sin_bin > 0s
+
+  // The entries are in the order in which they were typed.
   claim @last_number >= 0 and every entry in @entries { 1 <= entry.number <= @last_number }
-  claim every i in 0..@entries.size {
-    every j in 0..i { @entries[j].number < @entries[i].number }
+  claim is_in_order(@entries)
+
+  claim every a in @entries {
+    every b in @entries {
+      if a.number < b.number { a.typed_at <= b.typed_at }
+    }
   }
 
   // Every conversion has an earlier try by the same team, which still stands.
@@ -84,12 +91,6 @@ pub type Scoresheet {
   claim every a in @entries {
     every b in @entries {
       if a.converts is not none and a.converts == b.converts { a.number == b.number }
-    }
-  }
-
-  claim every a in @entries {
-    every b in @entries {
-      if a.number < b.number { a.typed_at <= b.typed_at }
     }
   }
 
@@ -162,14 +163,23 @@ pub type Scoresheet {
     }
   }
 
+spec fn is_in_order(entries: [Entry]) -> Bool {
+  every i in 0..entries.size {
+    every j in 0..i { entries[j].number < entries[i].number }
+  }
+}
+
+pub spec fn has_same_place(a: Entry, b: Entry) -> Bool {
+  a.number == b.number
+    and a.typed_at == b.typed_at
+    and a.happened_at == b.happened_at
+    and a.clock == b.clock
+}
+
 pub fn Scoresheet.new(sin_bin: Duration) -> Scoresheet {
   require sin_bin > 0s
 
   Scoresheet { sin_bin }
-}
-
-fn Event.points_for(self, side: Side) -> u32 {
-  if self is :score(scoring) and scoring.side == side { scoring.method.points } else { 0 }
 }
 
 pub fn Scoresheet.entry(self, number: Int) -> Entry? {
@@ -185,136 +195,6 @@ fn Scoresheet.points_through(self, number: Int, side: Side) -> Int {
   @entries.sum(entry => if entry.number <= number { Int(entry.event.points_for(side)) } else { 0 })
 }
 
-// Scores are accepted at half-time and full time, which is when the scorer can check with the
-// referee. `ago` is how long before now a K, an S or a G should have been typed.
-pub fn Scoresheet.record(edit self, event: Event, now: Duration, ago: Duration = 0s) -> Entry {
-  require ago == 0s or (ago > 0s and event is :whistle(:kick_off | :stop | :restart))
-  proved require now >= 0s and every entry in @entries { entry.typed_at <= now }
-  claim if fails { identical(self, old self) }
-  claim if succeeds {
-    @entries == old @entries + [result] and result.number == old @last_number + 1
-  }
-
-  claim if succeeds { result.typed_at == now and result.happened_at == now - ago }
-
-  // No whistle, late or not, changes the score.
-  claim if event is :whistle(_) {
-    @score_through(@last_number) == (old self).score_through(@last_number)
-  }
-
-  // A late whistle is accepted just when the plain key would be, unless it goes back past the
-  // start, another whistle or an entry's clock.
-  claim if ago > 0s and event is :whistle(whistle) {
-    succeeds
-      == ((old self).clock_at(now).after_whistle(whistle) is not none
-        and follows_whistles(old @entries, old @last_number, now - ago)
-        and every entry in old @entries {
-          entry.clock.played.micros() <= playing_time(old @entries, old @last_number, now - ago)
-        })
-  }
-
-  // A score or a card is never in the way of a late K or G.
-  claim if fails Refusal.behind_entry(_) { event is :whistle(:stop) }
-
-  // What's recorded is what was typed, except that the sheet decides which yellow card it is, and
-  // whether an H reopens the match.
-  claim if succeeds {
-    if event is :card(player, :yellow | :second_yellow) {
-      result.event is :card(carded, :yellow | :second_yellow) and carded == player
-    } else if event is :whistle(:end_half) and is_over(old @entries, old @last_number) {
-      result.event is :whistle(:reopen)
-    } else {
-      result.event == event
-    }
-  }
-
-  claim if succeeds and event is :card(player, :yellow) {
-    (result.event is :card(_, :second_yellow))
-      == any entry in old @entries { entry.event == :card(player, :yellow) }
-  }
-
-  // Once the match has begun, a player who has had no card can always score, and can always convert
-  // the team's try until a score or a kick-off comes between.
-  claim if event is :score(scoring)
-      and not (old @entries).is_empty()
-      and (scoring.method.kind is not :conversion
-        or has_try_waiting(old @entries, scoring.side, old @last_number + 1))
-      and not any entry in old @entries {
-        entry.event is :card(player, _)
-          and player.side == scoring.side
-          and scoring.shirt == player.shirt
-      } {
-    succeeds
-  }
-
-  // Whatever has been typed, the match can go on without an undo. H leads to the break after the
-  // latest half, and K from there to the next.
-  claim if (old @entries).last() is some(latest) {
-    if latest.clock.phase is :interval {
-      if event is :whistle(:kick_off) and ago == 0s { succeeds }
-    } else if event is :whistle(:end_half) {
-      succeeds and result.clock.phase is :interval and result.clock.half == latest.clock.half
-    }
-  }
-
-  // Nobody scores while sent off, or until a whole sin bin has been played since the card was
-  // typed.
-  claim if succeeds and event is :score(scoring) and scoring.shirt is some(shirt) {
-    every entry in old @entries {
-      if entry.event is :card(player, card) and player == (Player { side: scoring.side, shirt }) {
-        card is :yellow
-          and result.clock.played.micros()
-            >= sin_bin_end(old @entries, old @last_number, entry, @sin_bin)
-      }
-    }
-  }
-
-  proof cards_are_timed(self, @entries.size, @last_number)
-  proof cards_are_timed(self, @entries.size, @last_number + 1)
-
-  happened_at = now - ago
-  var recorded = event, clock = @clock_at(happened_at), converts: Int? = none
-  match event {
-    :whistle(typed) => {
-      whistle = if typed is :end_half and clock.phase is :full_time { :reopen } else { typed }
-      clock = clock.after_whistle(whistle) else fail Refusal.out_of_turn(clock.phase)
-      if ago > 0s { @check_reaches_back(happened_at, clock) }
-      recorded = :whistle(whistle)
-    }
-    :score(_) | :card(_, _) => {
-      if clock.phase is :before_kick_off { fail Refusal.out_of_turn(clock.phase) }
-      converts = try_converted_by(event, @entries)
-      recorded = @allowed_by_cards(event, clock, @entries)
-    }
-  }
-
-  entry = Entry {
-    number: @last_number + 1,
-    typed_at: now,
-    happened_at,
-    clock,
-    event: recorded,
-    converts,
-  }
-
-  proof same_entries(@entries, @last_number, entry.number, happened_at)
-  prove every other in @entries { other.clock.played <= clock.played }
-
-  @last_number = entry.number
-  @entries.push(entry)
-  entry
-}
-
-// Fails unless a whistle can be put at this earlier time, with this clock.
-fn Scoresheet.check_reaches_back(self, time: Duration, clock: MatchClock) {
-  if time < 0s { fail Refusal.before_start }
-  if @entries.last_where(entry => entry.event is :whistle(_)) is some(whistle)
-      and time < whistle.happened_at {
-    fail Refusal.before_whistle(whistle.number)
-  }
-
-  // That entry has to keep its clock, and no later update may have an earlier one.
-  if @entries.last() is some(latest) and clock.played < latest.clock.played {
-    fail Refusal.behind_entry(latest.number)
-  }
+fn Event.points_for(self, side: Side) -> u32 {
+  if self is :score(scoring) and scoring.side == side { scoring.method.points } else { 0 }
 }

@@ -14,12 +14,6 @@ spec fn takes_place(entries: [Entry], replacement: Entry) -> Bool {
   }
 }
 
-spec fn is_in_order(entries: [Entry]) -> Bool {
-  every i in 0..entries.size {
-    every j in 0..i { entries[j].number < entries[i].number }
-  }
-}
-
 proof fn amendment_keeps_order(entries: [Entry], replacement: Entry) {
   require is_in_order(entries)
   claim is_in_order(with_amendment(entries, replacement))

@@ -1,13 +1,6 @@
 // Lemmas about when a sin bin begins.
 part of scoresheet
 
-// Whether each of these is in the place of one of the entries up to this number.
-spec fn are_among(some_entries: [Entry], entries: [Entry], number: Int) -> Bool {
-  is_in_order(some_entries) and every entry in some_entries {
-    entry.number <= number and any original in entries { has_same_place(original, entry) }
-  }
-}
-
 // To time a card, it's enough to know of the whistles that go back past it.
 proof fn card_is_timed(sheet: Scoresheet, number: Int, card: Entry, known: [Entry]) {
   require known.size <= sheet.entries.size

@@ -4,13 +4,6 @@ part of scoresheet
 // What an amendment did to one entry. `amended` is none for a conversion that has lost its try.
 pub data Change { original: Entry, amended: Entry? }
 
-pub spec fn has_same_place(a: Entry, b: Entry) -> Bool {
-  a.number == b.number
-    and a.typed_at == b.typed_at
-    and a.happened_at == b.happened_at
-    and a.clock == b.clock
-}
-
 pub spec fn says_the_same(original: Entry, entries: [Entry]) -> Bool {
   any entry in entries {
     has_same_place(original, entry) and entry.event == original.event
@@ -164,6 +157,13 @@ fn Entry.after_amendment(self, replacement: Entry) -> Entry? {
   :score(touchdown) = replacement.event else return none
   if touchdown.method.kind is not :convertible { return none }
   Entry { ..self, event: :score(Scoring { ..kick, side: touchdown.side, shirt: none }) }
+}
+
+// Whether each of these is in the place of one of the entries up to this number.
+spec fn are_among(some_entries: [Entry], entries: [Entry], number: Int) -> Bool {
+  is_in_order(some_entries) and every entry in some_entries {
+    entry.number <= number and any original in entries { has_same_place(original, entry) }
+  }
 }
 
 // Fails at the first entry after this number that couldn't have been typed just as it stands.
