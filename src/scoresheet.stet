@@ -3,7 +3,7 @@
 // program started.
 part scoresheet/playing_time, scoresheet/cards, scoresheet/conversions
 part scoresheet/recording, scoresheet/undoing, scoresheet/amending
-part proofs/amending, proofs/playing_time, proofs/sin_bins
+part proofs/playing_time, proofs/sin_bins, proofs/undoing, proofs/amending
 
 import ./clock { MatchClock, Phase, Whistle }
 import ./setup { Method, Side }

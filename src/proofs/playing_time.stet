@@ -83,70 +83,6 @@ pub proof fn next_entry_has_clock(sheet: Scoresheet, entry: Entry, next: Entry) 
   latest_entry_has_clock(sheet, entry, next.number - 1, next.happened_at)
 }
 
-proof fn undo_keeps_order(entries: [Entry], undone: Int) {
-  require is_in_order(entries)
-  claim is_in_order(entries.filter(entry => not entry.falls_with(undone)))
-}
-
-// An undo doesn't change the playing time of the entries before any whistle that it removes.
-pub proof fn undo_keeps_playing_time(entries: [Entry], undone: Int, number: Int, time: Duration) {
-  require every entry in entries {
-    if entry.falls_with(undone) and entry.event is :whistle(_) { entry.number > number }
-  }
-
-  claim playing_time(entries.filter(entry => not entry.falls_with(undone)), number, time)
-    == playing_time(entries, number, time)
-
-  if entries.last() is some(last) {
-    undo_keeps_playing_time(entries[..entries.size - 1], undone, number, time)
-    undo_keeps_playing_time(entries[..entries.size - 1], undone, number, last.happened_at)
-  }
-}
-
-proof fn undo_keeps_in_play(entries: [Entry], undone: Int, number: Int) {
-  require every entry in entries {
-    if entry.falls_with(undone) and entry.event is :whistle(_) { entry.number > number }
-  }
-
-  claim is_in_play(entries.filter(entry => not entry.falls_with(undone)), number)
-    == is_in_play(entries, number)
-
-  if entries.size > 0 {
-    undo_keeps_in_play(entries[..entries.size - 1], undone, number)
-  }
-}
-
-proof fn undo_keeps_over(entries: [Entry], undone: Int, number: Int) {
-  require every entry in entries {
-    if entry.falls_with(undone) and entry.event is :whistle(_) { entry.number > number }
-  }
-
-  claim is_over(entries.filter(entry => not entry.falls_with(undone)), number)
-    == is_over(entries, number)
-}
-
-proof fn undo_keeps_kick_offs(entries: [Entry], undone: Int, from: Int, to: Int) {
-  require every entry in entries {
-    if entry.falls_with(undone) { not is_kick_off_by(entry, to) }
-  }
-
-  claim is_blown_between(entries.filter(entry => not entry.falls_with(undone)), :kick_off, from, to)
-    == is_blown_between(entries, :kick_off, from, to)
-}
-
-proof fn undo_keeps_half(entries: [Entry], undone: Int, number: Int) {
-  require every entry in entries {
-    if entry.falls_with(undone) { not is_kick_off_by(entry, number) }
-  }
-
-  claim entries
-      .filter(entry => not entry.falls_with(undone))
-      .count(entry => is_kick_off_by(entry, number))
-    == entries.count(entry => is_kick_off_by(entry, number))
-
-  if entries.size > 0 { undo_keeps_half(entries[..entries.size - 1], undone, number) }
-}
-
 // The clock was running after the last entry that came before a playing time was reached.
 proof fn reached_in_play(
   sheet: Scoresheet,
