@@ -94,7 +94,7 @@ pub type Scoresheet {
     }
   }
 
-  // No undo or amendment leaves an entry that the cards before it would have ruled out.
+  // No entry is one that the cards before it rule out, whatever has been undone or amended.
   claim every entry in @entries { obeys_cards(entry, @entries, @sin_bin) }
 
   // Only a K, an S or a G is late, and nothing happens before a whistle that was typed earlier.

@@ -33,7 +33,7 @@ pub fn Scoresheet.record(edit self, event: Event, now: Duration, ago: Duration =
   claim if fails Refusal.behind_entry(_) { event is :whistle(:stop) }
 
   // What's recorded is what was typed, except that the sheet decides which yellow card it is, and
-  // whether an H reopens the match.
+  // whether an H reopens the match. The sheet's claim of `obeys_cards` says which card is right.
   claim if succeeds {
     if event is :card(player, :yellow | :second_yellow) {
       result.event is :card(carded, :yellow | :second_yellow) and carded == player
@@ -42,11 +42,6 @@ pub fn Scoresheet.record(edit self, event: Event, now: Duration, ago: Duration =
     } else {
       result.event == event
     }
-  }
-
-  claim if succeeds and event is :card(player, :yellow) {
-    (result.event is :card(_, :second_yellow))
-      == any entry in old @entries { entry.event == :card(player, :yellow) }
   }
 
   // Once the match has begun, a player who has had no card can always score, and can always convert
@@ -70,18 +65,6 @@ pub fn Scoresheet.record(edit self, event: Event, now: Duration, ago: Duration =
       if event is :whistle(:kick_off) and ago == 0s { succeeds }
     } else if event is :whistle(:end_half) {
       succeeds and result.clock.phase is :interval and result.clock.half == latest.clock.half
-    }
-  }
-
-  // Nobody scores while sent off, or until a whole sin bin has been played since the card was
-  // typed.
-  claim if succeeds and event is :score(scoring) and scoring.shirt is some(shirt) {
-    every entry in old @entries {
-      if entry.event is :card(player, card) and player == (Player { side: scoring.side, shirt }) {
-        card is :yellow
-          and result.clock.played.micros()
-            >= sin_bin_end(old @entries, old @last_number, entry, @sin_bin)
-      }
     }
   }
 
