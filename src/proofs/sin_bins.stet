@@ -1,8 +1,8 @@
-// Lemmas about when a sin bin begins.
+// Lemmas about when a sin bin ends.
 part of scoresheet
 
 // To time a card, it's enough to know of the whistles that go back past it.
-proof fn card_is_timed(sheet: Scoresheet, number: Int, card: Entry, known: [Entry]) {
+proof fn late_whistles_are_enough(sheet: Scoresheet, number: Int, card: Entry, known: [Entry]) {
   require known.size <= sheet.entries.size
   require are_among(known, sheet.entries, number) and known.has(card)
   require every entry in sheet.entries {
@@ -11,8 +11,8 @@ proof fn card_is_timed(sheet: Scoresheet, number: Int, card: Entry, known: [Entr
     }
   }
 
-  claim played_when_typed(card, known).micros()
-    == playing_time(sheet.entries, number, card.typed_at)
+  claim sheet.return_time_given(card, known).micros()
+    == sin_bin_end(sheet.entries, number, card, sheet.sin_bin)
 
   latest = known.last_where(entry => entry.goes_back_past(card)) else card
   if sheet.entries.first_where(entry => has_same_place(entry, latest)) is some(original) {
@@ -22,7 +22,7 @@ proof fn card_is_timed(sheet: Scoresheet, number: Int, card: Entry, known: [Entr
 }
 
 // The first entries of a sheet are enough to time any of them.
-proof fn cards_are_timed(sheet: Scoresheet, count: Int, number: Int) {
+proof fn earlier_entries_are_enough(sheet: Scoresheet, count: Int, number: Int) {
   require 0 <= count <= sheet.entries.size
   require every entry in sheet.entries[..count] { entry.number <= number }
   require every entry in sheet.entries[count..] {
@@ -30,10 +30,10 @@ proof fn cards_are_timed(sheet: Scoresheet, count: Int, number: Int) {
   }
 
   claim every card in sheet.entries[..count] {
-    played_when_typed(card, sheet.entries[..count]).micros()
-      == playing_time(sheet.entries, number, card.typed_at)
+    sheet.return_time_given(card, sheet.entries[..count]).micros()
+      == sin_bin_end(sheet.entries, number, card, sheet.sin_bin)
   } by {
-    card_is_timed(sheet, number, card, sheet.entries[..count])
+    late_whistles_are_enough(sheet, number, card, sheet.entries[..count])
   }
 }
 

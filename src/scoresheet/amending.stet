@@ -134,7 +134,7 @@ fn Scoresheet.retyped(self, index: Int, event: Event) -> Entry {
   claim if is_for_teammate(event, @entries[index], @entries) { succeeds }
 
   earlier = @entries[..index]
-  proof cards_are_timed(self, index, @entries[index].number)
+  proof earlier_entries_are_enough(self, index, @entries[index].number)
   Entry {
     ..@entries[index],
     converts: try_converted_by(event, earlier),
@@ -178,38 +178,40 @@ fn Scoresheet.check_entries_after(self, number: Int, entries: [Entry]) {
     if entry.number > number { could_be_typed(entry, entries, @sin_bin) }
   }
 
-  // What decides who is off is kept apart, so that no entry has to search the whole match.
-  var deciding = List<Entry>()
+  // This has the cards so far, and the late whistles that go back past one. No other whistle is
+  // needed, since each entry has its own clock, and no other moves the start of a sin bin.
+  // Searching all the earlier entries instead would make one amendment take quadratic time.
+  var card_history = List<Entry>()
   for index, entry in entries {
     invariant every done in entries[..index] {
       if done.number > number { could_be_typed(done, entries, @sin_bin) }
     }
 
-    invariant deciding.size <= index and is_in_order(deciding)
-    invariant every kept in deciding { entries[..index].has(kept) }
+    invariant card_history.size <= index and is_in_order(card_history)
+    invariant every kept in card_history { entries[..index].has(kept) }
     invariant every done in entries[..index] {
-      if done.event is :card(_, _) { deciding.has(done) }
+      if done.event is :card(_, _) { card_history.has(done) }
     }
 
     invariant every done in entries[..index] {
-      every card in deciding {
-        if card.event is :card(_, _) and done.goes_back_past(card) { deciding.has(done) }
+      every card in card_history {
+        if card.event is :card(_, _) and done.goes_back_past(card) { card_history.has(done) }
       }
     }
 
-    prove every card in deciding {
+    prove every card in card_history {
       if card.event is :card(_, _) and entry.event is not :whistle(_) {
-        played_when_typed(card, deciding).micros()
-          == playing_time(entries, entry.number, card.typed_at)
+        @return_time_given(card, card_history).micros()
+          == sin_bin_end(entries, entry.number, card, @sin_bin)
       }
     } by {
-      card_is_timed(self, entry.number, card, deciding)
+      late_whistles_are_enough(self, entry.number, card, card_history)
     }
 
     if entry.number > number {
       recorded = {
         _ = try_converted_by(entry.event, entries[..index])
-        @allowed_by_cards(entry.event, entry.clock, deciding)
+        @allowed_by_cards(entry.event, entry.clock, card_history)
       } catch reason {
         fail Refusal.later_refused(entry.number, reason)
       }
@@ -217,9 +219,6 @@ fn Scoresheet.check_entries_after(self, number: Int, entries: [Entry]) {
       if recorded != entry.event { fail Refusal.later_yellow_changes(entry.number) }
     }
 
-    if entry.event is :card(_, _)
-        or deciding.any(card => card.event is :card(_, _) and entry.goes_back_past(card)) {
-      deciding.push(entry)
-    }
+    if entry.bears_on_cards(card_history) { card_history.push(entry) }
   }
 }

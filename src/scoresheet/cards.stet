@@ -36,8 +36,8 @@ pub spec fn sin_bin_end(entries: [Entry], number: Int, card: Entry, sin_bin: Dur
   min(playing_time(entries, number, card.typed_at) + sin_bin.micros(), 1 << 60)
 }
 
-// The event as it's recorded after some entries, of which only the cards matter, and the whistles
-// that go back past one.
+// The event as it's recorded after some entries. Only those for which `bears_on_cards` holds are
+// needed.
 fn Scoresheet.allowed_by_cards(self, event: Event, clock: MatchClock, earlier: [Entry]) -> Event {
   if event is :card(player, card) {
     return :card(player, @card_to_show(player, card, clock, earlier))
@@ -59,30 +59,33 @@ fn Scoresheet.card_to_show(
   clock: MatchClock,
   earlier: [Entry],
 ) -> Card {
-  check_not_sent_off(player, earlier)
-  if card is :red { return :red }
+  if card is :red {
+    check_not_sent_off(player, earlier)
+    return :red
+  }
+
   @check_on_field(player, clock, earlier)
   if earlier.any(entry => entry.event == :card(player, :yellow)) { :second_yellow } else { :yellow }
-}
-
-fn check_not_sent_off(player: Player, earlier: [Entry]) {
-  if earlier.any(entry => entry.event.sends_off(player)) { fail Refusal.sent_off(player) }
 }
 
 fn Scoresheet.check_on_field(self, player: Player, clock: MatchClock, earlier: [Entry]) {
   claim succeeds == every entry in earlier {
     if entry.event is :card(carded, card) and carded == player {
-      card is :yellow and clock.played >= played_when_typed(entry, earlier) + @sin_bin
+      card is :yellow and clock.played >= @return_time_given(entry, earlier)
     }
   }
 
   check_not_sent_off(player, earlier)
   for entry in earlier {
     if entry.event == :card(player, :yellow) {
-      ends = played_when_typed(entry, earlier) + @sin_bin
+      ends = @return_time_given(entry, earlier)
       if clock.played < ends { fail Refusal.in_sin_bin(player, ends - clock.played) }
     }
   }
+}
+
+fn check_not_sent_off(player: Player, earlier: [Entry]) {
+  if earlier.any(entry => entry.event.sends_off(player)) { fail Refusal.sent_off(player) }
 }
 
 pub fn Event.sends_off(self, player: Player) -> Bool {
@@ -96,17 +99,26 @@ pub fn Scoresheet.return_time(self, number: Int, card: Entry) -> Duration {
   }
 
   count = @entries.partition_point(entry => entry.number <= number)
-  proof cards_are_timed(self, count, number)
-  played_when_typed(card, @entries[..count]) + @sin_bin
+  proof earlier_entries_are_enough(self, count, number)
+  @return_time_given(card, @entries[..count])
 }
 
-// This is more than the card's own clock if a late K or G shows that play had already resumed.
-fn played_when_typed(card: Entry, entries: [Entry]) -> Duration {
-  latest = entries.last_where(entry => entry.goes_back_past(card)) else card
-  latest.clock_at(card.typed_at).played
+// A sin bin starts at the playing time when its card was typed. That's the card's own clock, unless
+// a late whistle has since gone back past it, and then the last such whistle has the clock to count
+// from.
+fn Scoresheet.return_time_given(self, card: Entry, known: [Entry]) -> Duration {
+  latest = known.last_where(entry => entry.goes_back_past(card)) else card
+  latest.clock_at(card.typed_at).played + @sin_bin
 }
 
-// Whether this is a late whistle that was typed after the other entry, but went before it.
+// Whether this entry was typed after the other, but happened before the other was typed. The event
+// needs no test, since only a late K, S or G happens earlier than it's typed.
 fn Entry.goes_back_past(self, other: Entry) -> Bool {
   @number > other.number and @happened_at < other.typed_at
+}
+
+// Whether this entry helps to decide who is off: it's a card, or it moves an earlier card's sin
+// bin.
+fn Entry.bears_on_cards(self, earlier: [Entry]) -> Bool {
+  @event is :card(_, _) or earlier.any(card => card.event is :card(_, _) and @goes_back_past(card))
 }

@@ -68,8 +68,8 @@ pub fn Scoresheet.record(edit self, event: Event, now: Duration, ago: Duration =
     }
   }
 
-  proof cards_are_timed(self, @entries.size, @last_number)
-  proof cards_are_timed(self, @entries.size, @last_number + 1)
+  proof earlier_entries_are_enough(self, @entries.size, @last_number)
+  proof earlier_entries_are_enough(self, @entries.size, @last_number + 1)
 
   happened_at = now - ago
   var recorded = event, clock = @clock_at(happened_at), converts: Int? = none
