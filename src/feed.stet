@@ -5,7 +5,7 @@ part proofs/returns
 import ./clock { MatchClock }
 import ./scoresheet {
   Change, Entry, Event, Player, Score, Scoresheet, is_over, latest_entry_has_clock,
-  next_entry_has_clock, next_entry_keeps_sin_bin, playing_time, playing_time_grows, says_the_same,
+  next_entry_has_clock, next_entry_keeps_sin_bins, playing_time, playing_time_grows, says_the_same,
   sin_bin_end, undo_keeps_playing_time,
 }
 import ./setup { Side }
@@ -32,7 +32,7 @@ pub type Feed {
   pub readonly now: Duration = 0s,
   published: Int = 0,
   announced_returns: List<SinBin> = [],
-  set_back_by: Int? = none,  // the number of a late S whose corrections have begun
+  set_back_by: Int? = none,  // the number of the latest late S to set the feed's clock back
 }
   claim 0 <= @published <= @sheet.last_number
   claim @now >= 0s and every entry in @sheet.entries { entry.typed_at <= @now }
@@ -286,58 +286,50 @@ pub fn Feed.next_update(edit self) -> Update? {
   }
 
   score_before = @score()
-  (clock, news) = try @next_news()
-  match news {
-    :happened(entry) => {
-      prove every card in @sheet.entries {
-        if @served_by(card) <= entry.clock.played.micros() {
-          sin_bin_end(@sheet.entries, entry.number, card, @sheet.sin_bin) == @served_by(card)
-        }
-      } by {
-        next_entry_keeps_sin_bin(@sheet, @published, entry, card)
-      }
-
-      @published = entry.number
-    }
-    :returned(sin_bin) | :returned_earlier(sin_bin, _) => @announced_returns.push(sin_bin)
-    :return_withdrawn(sin_bin) => {
-      @announced_returns.retain(other => other != sin_bin)
-      @set_back_by = @next_ready_entry()?.number
-    }
-    :withdrawn(_) | :amended(_) => panic("only the scorer withdraws or amends entries")
-  }
-
+  (clock, news) = try @take_next_news()
   Update { clock, news, score_before, score: @score() }
 }
 
-fn Feed.next_news(self) -> (MatchClock, News)? {
-  clock = @clock_for_followers()
-  if @return_after(clock) is some(early) { return (clock, :return_withdrawn(early)) }
+// Chooses what followers hear next, and notes that they have heard it.
+fn Feed.take_next_news(edit self) -> (MatchClock, News)? {
+  var clock = @clock_for_followers()
 
+  // A return that's due comes first, since the sin bin ended before the next entry was typed.
   if @next_return() is some(sin_bin) and sin_bin.ends <= clock.played {
-    ended = @sheet.clock_when_played(@published, sin_bin.ends)
-    is_late =
-      @sheet.entries.any(entry => @is_published(entry) and entry.clock.played >= sin_bin.ends)
-    return if is_late {
-      (clock, :returned_earlier(sin_bin, ended))
-    } else {
-      (ended, :returned(sin_bin))
-    }
+    @announced_returns.push(sin_bin)
+    return @news_of_return(sin_bin, clock)
   }
 
-  entry = try @next_ready_entry()
-  prove if entry.event is :whistle(:stop) {
-    is_over(@sheet.entries, entry.number) == is_over(@sheet.entries, @published)
+  // Only a late S has an earlier clock than the feed's. It sets the clock back before its own line.
+  ready = @next_ready_entry()
+  if ready is some(stop) and stop.clock.played < clock.played {
+    // An S never ends or reopens the match, so its clock suits what followers have.
+    prove is_over(@sheet.entries, stop.number) == is_over(@sheet.entries, @published)
+    @set_back_by = stop.number
+    clock = stop.clock
   }
 
-  prove if entry.clock.played < clock.played { @is_current(entry.clock) }
-  if @return_after(entry.clock) is some(early) { return (entry.clock, :return_withdrawn(early)) }
+  // That S, or the undo of a whistle, may have made a return early. It's taken back before any
+  // entry, so that followers never get one while they believe in a return with a later clock.
+  if @announced_returns.first_where(sin_bin => sin_bin.ends > clock.played) is some(early) {
+    @announced_returns.retain(other => other != early)
+    return (clock, :return_withdrawn(early))
+  }
+
+  entry = try ready
+  proof next_entry_keeps_sin_bins(@sheet, @published, entry)
+  @published = entry.number
   (entry.clock, :happened(entry))
 }
 
-// A return that has been announced, and that this clock hasn't reached.
-fn Feed.return_after(self, clock: MatchClock) -> SinBin? {
-  @announced_returns.first_where(sin_bin => sin_bin.ends > clock.played)
+// A return has the clock at which the sin bin ended. If followers already have an entry from then
+// or later, their clock can't go back, so it has the present one instead.
+fn Feed.news_of_return(self, sin_bin: SinBin, present: MatchClock) -> (MatchClock, News) {
+  ended = @sheet.clock_when_played(@published, sin_bin.ends)
+  has_play_moved_on =
+    @sheet.entries.any(entry => @is_published(entry) and entry.clock.played >= sin_bin.ends)
+  if has_play_moved_on { return (present, :returned_earlier(sin_bin, ended)) }
+  (ended, :returned(sin_bin))
 }
 
 // Returns the correction, if followers had been told of anything that's removed.
@@ -506,6 +498,10 @@ fn Feed.clock_for_followers(self) -> MatchClock {
   }
 
   next = @next_ready_entry() else return latest.clock_at(@now - @hold)
+
+  // While the corrections for a late S go out, the clock stays at its whistle. If it went on again
+  // to when the S was typed, a return that had just been taken back would be due again, without
+  // end.
   latest.clock_at(if @set_back_by == next.number { next.happened_at } else { next.typed_at })
 }
 

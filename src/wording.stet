@@ -115,8 +115,8 @@ fn entry_sentences(entry: Entry, setup: Setup) -> List<Text> {
     result.last() == "Off for {format_time(setup.sin_bin)} of playing time"
   }
 
-  is_late = entry.event is not :whistle(_) and entry.clock.phase is :interval | :full_time
-  first = "{if is_late { "Late entry: " } else { "" }}{headline(entry, setup)}"
+  is_after_half = entry.event is not :whistle(_) and entry.clock.phase is :interval | :full_time
+  first = "{if is_after_half { "Late entry: " } else { "" }}{headline(entry, setup)}"
   if entry.clock.phase is :full_time { return [first] }
   match entry.event {
     :card(_, :yellow) => [first, "Off for {format_time(setup.sin_bin)} of playing time"]

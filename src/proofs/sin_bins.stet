@@ -37,20 +37,21 @@ proof fn earlier_entries_are_enough(sheet: Scoresheet, count: Int, number: Int) 
   }
 }
 
-// The next entry doesn't move a sin bin that has been served by its clock.
-pub proof fn next_entry_keeps_sin_bin(sheet: Scoresheet, number: Int, next: Entry, card: Entry) {
+// The next entry moves no sin bin that has been served by its clock.
+pub proof fn next_entry_keeps_sin_bins(sheet: Scoresheet, number: Int, next: Entry) {
   require sheet.entries.has(next) and number < next.number
   require every other in sheet.entries { not (number < other.number < next.number) }
-
-  spec ends = sin_bin_end(sheet.entries, number, card, sheet.sin_bin)
-  claim if ends <= next.clock.played.micros() {
-    sin_bin_end(sheet.entries, next.number, card, sheet.sin_bin) == ends
-  }
-
-  before_whistles(sheet.entries, number, next.number, next.happened_at)
-  if next.happened_at < card.typed_at {
-    playing_time_grows(sheet.entries, number, next.happened_at, card.typed_at)
-  } else {
-    before_whistles(sheet.entries, number, next.number, card.typed_at)
+  claim every card in sheet.entries {
+    if sin_bin_end(sheet.entries, number, card, sheet.sin_bin) <= next.clock.played.micros() {
+      sin_bin_end(sheet.entries, next.number, card, sheet.sin_bin)
+        == sin_bin_end(sheet.entries, number, card, sheet.sin_bin)
+    }
+  } by {
+    before_whistles(sheet.entries, number, next.number, next.happened_at)
+    if next.happened_at < card.typed_at {
+      playing_time_grows(sheet.entries, number, next.happened_at, card.typed_at)
+    } else {
+      before_whistles(sheet.entries, number, next.number, card.typed_at)
+    }
   }
 }
