@@ -61,9 +61,8 @@ pub fn Desk.enter(edit self, line: Str) {
   // An entry, an amendment or a numbered undo is always tried as it was typed, whatever came
   // before.
   claim is_blank_or_comment(line) or shorthand.parse(line: line) called
-  claim after shorthand.parse returned :record(typed) { Feed.record(event: typed, ago: 0s) called }
-  claim after shorthand.parse returned :record_late(whistle, typed) {
-    Feed.record(event: :whistle(whistle), ago: typed) called
+  claim after shorthand.parse returned :record(typed, lateness) {
+    Feed.record(event: typed, ago: lateness) called
   }
 
   claim after shorthand.parse returned :undo(asked) { Feed.undo(number: asked) called }
@@ -154,8 +153,7 @@ fn Desk.run(edit self, command: Command) {
   claim if command is :show_status { identical(self, Desk { ..old self, outputs: @outputs }) }
 
   match command {
-    :record(event) => @record(event, ago: 0s)
-    :record_late(whistle, ago) => @record(:whistle(whistle), ago)
+    :record(event, ago) => @record(event, ago)
     :amend(number, event) => @amend(number, event)
     :undo(number) => @undo(number)
     :undo_latest => @undo_latest()

@@ -4,8 +4,7 @@ import ./scoresheet { Card, Event, Player, Scoring }
 import ./setup { Setup, Side, parse_number }
 
 pub type Command =
-  | record(Event)
-  | record_late(Whistle, ago: Duration)
+  | record(Event, ago: Duration)  // `ago` is 0s except for a late K, S or G.
   | amend(Int, Event)
   | undo_latest
   | undo(Int)
@@ -41,11 +40,11 @@ table card_for(code: Str) -> Card? {
 
 pub fn parse(line: Str, setup: Setup) -> Command {
   keys = line.trim().upper_ascii()
-  if whistle_for(keys) is some(whistle) { return :record(:whistle(whistle)) }
+  if whistle_for(keys) is some(whistle) { return :record(:whistle(whistle), 0s) }
   if keys.cut('-') is (key, some(seconds)) and whistle_for(key.trim()) is some(whistle) {
     if whistle is not :kick_off | :stop | :restart { fail Typo.takes_no_seconds }
     ago = Duration.from_seconds(parse_number(seconds.trim()) else fail Typo.not_seconds)
-    return :record_late(whistle, ago)
+    return :record(:whistle(whistle), ago)
   }
 
   if keys == "?" { return :show_status }
@@ -59,7 +58,7 @@ pub fn parse(line: Str, setup: Setup) -> Command {
     return :amend(number, event)
   }
 
-  :record(parse_team_entry(keys, setup))
+  :record(parse_team_entry(keys, setup), 0s)
 }
 
 // Reads a team's letter, perhaps a shirt number, and a code.
