@@ -10,14 +10,14 @@ import ./wording { clock_label, headline, player_name, score_text, update_line }
 // Updates are for followers, and notes are only for the scorer.
 pub type Output = update(Text) | note(Text)
 
-// A plain U means something different after each of these.
-type LastLine = ordinary | refused | amendment
+// What a plain U would do now. A ? leaves this as it was.
+type PlainUndo = undoes_latest | blocked_by_refusal | blocked_by_amendment
 
 pub type Desk {
   setup: Setup,
   feed: Feed,
   outputs: List<Output> = [],
-  last_line: LastLine = :ordinary,
+  plain_undo: PlainUndo = :undoes_latest,
   pub readonly has_refused_any: Bool = false,
 }
   // The sin bin that followers read about is the one that's timed.
@@ -71,7 +71,7 @@ pub fn Desk.enter(edit self, line: Str) {
   }
 
   claim Feed.record.calls.size <= 1
-  claim if shorthand.parse returned :show_status { @last_line == old @last_line }
+  claim if shorthand.parse returned :show_status { @plain_undo == old @plain_undo }
 
   // A line undoes or amends at most what it asks for, and every correction that results is
   // published.
@@ -124,7 +124,7 @@ pub fn Desk.enter_timed(edit self, line: Str) {
 fn is_blank_or_comment(line: Str) -> Bool { line.is_blank() or line.trim().starts_with("#") }
 
 fn Desk.refuse(edit self, line: Str, reason: Str) {
-  @last_line = :refused
+  @plain_undo = :blocked_by_refusal
   @has_refused_any = true
   @note("REFUSED {printf.replace_control_chars(line.trim())}: {reason}")
 }
@@ -149,6 +149,8 @@ fn Desk.publish_due(edit self) {
 }
 
 fn Desk.run(edit self, command: Command) {
+  claim if fails { identical(@feed, old @feed) }
+
   // A ? only prints, so it can't change what any later line does.
   claim if command is :show_status { identical(self, Desk { ..old self, outputs: @outputs }) }
 
@@ -160,7 +162,7 @@ fn Desk.run(edit self, command: Command) {
     :show_status => return @show_status()
   }
 
-  @last_line = if command is :amend(_, _) { :amendment } else { :ordinary }
+  @plain_undo = if command is :amend(_, _) { :blocked_by_amendment } else { :undoes_latest }
 }
 
 fn Desk.record(edit self, event: Event, ago: Duration) {
@@ -184,10 +186,10 @@ const full_time_hint =
 // A scorer who sees a typo or a wrong amendment types U by reflex. That mustn't erase a good entry.
 fn Desk.undo_latest(edit self) {
   latest = @feed.sheet.entries.last() else return @note("There's nothing to undo")
-  reason = match @last_line {
-    :ordinary => return @undo(latest.number)
-    :refused => "That line was refused, so it needs no undo"
-    :amendment => "An amendment can't be undone, only amended again"
+  reason = match @plain_undo {
+    :undoes_latest => return @undo(latest.number)
+    :blocked_by_refusal => "That line was refused, so it needs no undo"
+    :blocked_by_amendment => "An amendment can't be undone, only amended again"
   }
 
   @note("{reason}. Another U undoes {numbered(latest, @setup)}")
