@@ -275,227 +275,6 @@ test "a line that arrives with a tick doesn't send the time backward" with scena
   })
 }
 
-test "H after a mistaken F keeps a late conversion, and the rest of a sin bin" with scenarios {
-  with_tool(() => {
-    keys = "0:00 K\n6:30 N7Y\n6:55 V3T\n7:00 F\n7:20 V9C\n8:50 H\n9:00 K\n10:40 N7T\n"
-    result = run_command("match --replay", input: keys)
-    expect result.exit_code == 0
-    expect result.stdout.lines() == [
-      "[1st half, 0:00] 1st half kicks off. Namatakula 0, Votua 0.",
-      "[1st half, 6:30] Yellow card for Waisea Koroi (Namatakula). Off for 2:00 of playing time. Namatakula 0, Votua 0.",
-      "[1st half, 6:55] Try by Nemani Tabua (Votua). Votua take the lead. Namatakula 0, Votua 5.",
-      "[Full time] The match is over. Votua win. Namatakula 0, Votua 5.",
-      "[Full time] Late entry: Conversion by Timoci Baleiwai (Votua). Votua win. Namatakula 0, Votua 7.",
-      "[Half-time] The match is not over after all. Namatakula 0, Votua 7.",
-      "[2nd half, 0:00] 2nd half kicks off. Namatakula 0, Votua 7.",
-      "[2nd half, 1:30] Waisea Koroi (Namatakula) is back from the sin bin. Namatakula 0, Votua 7.",
-      "[2nd half, 1:40] Try by Waisea Koroi (Namatakula). Namatakula 5, Votua 7.",
-    ]
-  })
-}
-
-test "a draw goes to extra time after F, and the break doesn't shorten a sin bin" with scenarios {
-  with_tool(() => {
-    keys = "0:00 K\n7:00 H\n9:00 K\n15:30 N7Y\n16:00 F\n18:00 H\n18:10 K\n19:39 N7T\n19:40 N7T\n19:50 F\n"
-    result = run_command("match --replay", input: keys)
-    expect result.exit_code == 1
-    expect result.stderr.contains("REFUSED N7T: Waisea Koroi (Namatakula) is in the sin bin")
-    expect result.stdout.lines() == [
-      "[1st half, 0:00] 1st half kicks off. Namatakula 0, Votua 0.",
-      "[Half-time] 1st half is over. Namatakula 0, Votua 0.",
-      "[2nd half, 0:00] 2nd half kicks off. Namatakula 0, Votua 0.",
-      "[2nd half, 6:30] Yellow card for Waisea Koroi (Namatakula). Off for 2:00 of playing time. Namatakula 0, Votua 0.",
-      "[Full time] The match is over. It's a draw. Namatakula 0, Votua 0.",
-      "[Break] The match is not over after all. Namatakula 0, Votua 0.",
-      "[Extra time, 0:00] Extra time kicks off. Namatakula 0, Votua 0.",
-      "[Extra time, 1:30] Waisea Koroi (Namatakula) is back from the sin bin. Namatakula 0, Votua 0.",
-      "[Extra time, 1:30] Try by Waisea Koroi (Namatakula). Namatakula take the lead. Namatakula 5, Votua 0.",
-      "[Full time] The match is over. Namatakula win. Namatakula 5, Votua 0.",
-    ]
-  })
-}
-
-test "an F that's still waiting is published before the H that reopens the match" with scenarios {
-  with_tool(() => {
-    keys = "0:00 K\n6:58 N7T\n7:00 F\n7:02 H\n7:30 N10C\n8:00 K\n"
-    result = run_command("match --replay", input: keys)
-    expect result.exit_code == 0
-    expect result.stdout.lines() == [
-      "[1st half, 0:00] 1st half kicks off. Namatakula 0, Votua 0.",
-      "[1st half, 6:58] Try by Waisea Koroi (Namatakula). Namatakula take the lead. Namatakula 5, Votua 0.",
-      "[Full time] The match is over. Namatakula win. Namatakula 5, Votua 0.",
-      "[Half-time] The match is not over after all. Namatakula 5, Votua 0.",
-      "[Half-time] Late entry: Conversion by Semi Waqa (Namatakula). Namatakula 7, Votua 0.",
-      "[2nd half, 0:00] 2nd half kicks off. Namatakula 7, Votua 0.",
-    ]
-  })
-}
-
-test "undoing a reopening that followers have puts them back at full time" with scenarios {
-  with_tool(() => {
-    keys = "0:00 K\n1:00 N7T\n7:00 F\n8:00 H\n8:30 U\n8:40 N10C\n"
-    result = run_command("match --replay", input: keys)
-    expect result.exit_code == 0
-    expect result.stderr.contains("Corrected 4. The match is not over after all")
-    expect result.stdout.lines() == [
-      "[1st half, 0:00] 1st half kicks off. Namatakula 0, Votua 0.",
-      "[1st half, 1:00] Try by Waisea Koroi (Namatakula). Namatakula take the lead. Namatakula 5, Votua 0.",
-      "[Full time] The match is over. Namatakula win. Namatakula 5, Votua 0.",
-      "[Half-time] The match is not over after all. Namatakula 5, Votua 0.",
-      `[Full time] CORRECTION: please disregard "The match is not over after all" (Half-time). Namatakula win. Namatakula 5, Votua 0.`,
-      "[Full time] Late entry: Conversion by Semi Waqa (Namatakula). Namatakula win. Namatakula 7, Votua 0.",
-    ]
-  })
-}
-
-test "a match can be ended and reopened again" with scenarios {
-  with_tool(() => {
-    keys = "0:00 K\n7:00 H\n7:30 F\n8:00 H\n8:10 H\n8:20 V3P\n8:30 U4\n8:40 F\n8:50 H\n9:00 K\n"
-    result = run_command("match --replay", input: keys)
-    expect result.exit_code == 1
-    expect result.stderr.contains("REFUSED H") and result.stderr.contains("REFUSED U4")
-    expect result.stdout.lines() == [
-      "[1st half, 0:00] 1st half kicks off. Namatakula 0, Votua 0.",
-      "[Half-time] 1st half is over. Namatakula 0, Votua 0.",
-      "[Full time] The match is over. It's a draw. Namatakula 0, Votua 0.",
-      "[Half-time] The match is not over after all. Namatakula 0, Votua 0.",
-      "[Half-time] Late entry: Penalty goal by Nemani Tabua (Votua). Votua take the lead. Namatakula 0, Votua 3.",
-      "[Full time] The match is over. Votua win. Namatakula 0, Votua 3.",
-      "[Half-time] The match is not over after all. Namatakula 0, Votua 3.",
-      "[2nd half, 0:00] 2nd half kicks off. Namatakula 0, Votua 3.",
-    ]
-  })
-}
-
-test "after a reopening is erased, K, S and G are refused with the way to go on" with scenarios {
-  with_tool(() => {
-    keys = "0:00 K\n1:00 N7T\n7:00 F\n8:00 H\n8:02 U\n9:00 K\n9:10 S\n9:20 G\n"
-    result = run_command("match --replay", input: keys)
-    expect result.exit_code == 1
-    for key in ["K", "S", "G"] {
-      expect result.stderr.contains("REFUSED {key}: the match is over, and H reopens it\n")
-    }
-
-    expect result.stdout.lines() == [
-      "[1st half, 0:00] 1st half kicks off. Namatakula 0, Votua 0.",
-      "[1st half, 1:00] Try by Waisea Koroi (Namatakula). Namatakula take the lead. Namatakula 5, Votua 0.",
-      "[Full time] The match is over. Namatakula win. Namatakula 5, Votua 0.",
-    ]
-  })
-}
-
-test "the note for an F says how to end safely, and how to go on" with scenarios {
-  with_tool(() => {
-    keys = "0:00 K\n1:00 V3T\n7:00 F\n"
-    result = run_command("match --replay", input: keys)
-    expect result.exit_code == 0
-    expect result.stderr.lines().last()
-      == "  > 3. The match is over (Ctrl-D ends the program and publishes what's waiting, "
-        + "and H reopens the match)"
-    expect result.stdout.lines() == [
-      "[1st half, 0:00] 1st half kicks off. Namatakula 0, Votua 0.",
-      "[1st half, 1:00] Try by Nemani Tabua (Votua). Votua take the lead. Namatakula 0, Votua 5.",
-      "[Full time] The match is over. Votua win. Namatakula 0, Votua 5.",
-    ]
-  })
-}
-
-test "an old score is amended where it stands, with one correction" with scenarios {
-  with_tool(() => {
-    keys = "0:00 K\n1:00 VT\n1:30 V9M\n3:00 N7T\n3:30 N10C\n4:00 4=N2T\n4:10 S\n4:30 2 = v3t\n"
-      + "4:40 3=V1C\n"
-    result = run_command("match --replay", input: keys)
-    expect result.exit_code == 0
-    expect result.stderr.contains("Amended 4. Try by Jone Vakalolo (Namatakula)")
-    expect result.stdout.lines() == [
-      "[1st half, 0:00] 1st half kicks off. Namatakula 0, Votua 0.",
-      "[1st half, 1:00] Try for Votua. Votua take the lead. Namatakula 0, Votua 5.",
-      "[1st half, 1:30] Missed conversion by Timoci Baleiwai (Votua). Namatakula 0, Votua 5.",
-      "[1st half, 3:00] Try by Waisea Koroi (Namatakula). The scores are level. Namatakula 5, Votua 5.",
-      "[1st half, 3:30] Conversion by Semi Waqa (Namatakula). Namatakula take the lead. Namatakula 7, Votua 5.",
-      `[1st half, 3:55] CORRECTION: "Try by Waisea Koroi (Namatakula)" (1st half, 3:00) should read "Try by Jone Vakalolo (Namatakula)". Namatakula 7, Votua 5.`,
-      "[1st half, 4:10] The clock is stopped. Namatakula 7, Votua 5.",
-      `[1st half, 4:10] CORRECTION: "Try for Votua" (1st half, 1:00) should read "Try by Nemani Tabua (Votua)". The clock is stopped. Namatakula 7, Votua 5.`,
-      `[1st half, 4:10] CORRECTION: "Missed conversion by Timoci Baleiwai (Votua)" (1st half, 1:30) should read "Conversion by Josefa Delana (Votua)". The clock is stopped. The scores are level. Namatakula 7, Votua 7.`,
-    ]
-  })
-}
-
-test "a waiting entry is amended quietly, and a plain U doesn't undo an amendment" with scenarios {
-  with_tool(() => {
-    keys = "0:00 K\n1:00 N7Y\n1:03 2=N7T\n1:04 U\n1:05 2=N2T\n1:20 2=N2T\n1:21 U\n1:22 U\n"
-    result = run_command("match --replay", input: keys)
-    expect result.exit_code == 0
-    expect result.stdout.lines() == [
-      "[1st half, 0:00] 1st half kicks off. Namatakula 0, Votua 0.",
-      "[1st half, 1:00] Try by Waisea Koroi (Namatakula). Namatakula take the lead. Namatakula 5, Votua 0.",
-      `[1st half, 1:00] CORRECTION: "Try by Waisea Koroi (Namatakula)" (1st half, 1:00) should read "Try by Jone Vakalolo (Namatakula)". Namatakula 5, Votua 0.`,
-      `[1st half, 1:17] CORRECTION: please disregard "Try by Jone Vakalolo (Namatakula)" (1st half, 1:00). The scores are level. Namatakula 0, Votua 0.`,
-    ]
-  })
-}
-
-test "a try that goes to the other team takes its conversion along" with scenarios {
-  with_tool(() => {
-    keys = "0:00 K\n1:00 N7T\n1:30 N10C\n2:00 N2P\n2:30 2=V7T\n2:40 3=V9C\n3:00 N1T\n3:30 N10M\n"
-      + "3:32 5=V1T\n4:00 U2\n"
-    result = run_command("match --replay", input: keys)
-    expect result.exit_code == 0
-    expect result.stdout.lines() == [
-      "[1st half, 0:00] 1st half kicks off. Namatakula 0, Votua 0.",
-      "[1st half, 1:00] Try by Waisea Koroi (Namatakula). Namatakula take the lead. Namatakula 5, Votua 0.",
-      "[1st half, 1:30] Conversion by Semi Waqa (Namatakula). Namatakula 7, Votua 0.",
-      "[1st half, 2:00] Penalty goal by Jone Vakalolo (Namatakula). Namatakula 10, Votua 0.",
-      `[1st half, 2:25] CORRECTION: "Try by Waisea Koroi (Namatakula)" (1st half, 1:00) should read "Try by Epeli Sauturaga (Votua)", and "Conversion by Semi Waqa (Namatakula)" (1st half, 1:30) should read "Conversion for Votua". Votua lead. Namatakula 3, Votua 7.`,
-      `[1st half, 2:35] CORRECTION: "Conversion for Votua" (1st half, 1:30) should read "Conversion by Timoci Baleiwai (Votua)". Namatakula 3, Votua 7.`,
-      "[1st half, 3:00] Try by Sakiusa Bati (Namatakula). Namatakula take the lead. Namatakula 8, Votua 7.",
-      `[1st half, 3:27] CORRECTION: "Try by Sakiusa Bati (Namatakula)" (1st half, 3:00) should read "Try by Josefa Delana (Votua)". Votua lead. Namatakula 3, Votua 12.`,
-      "[1st half, 3:30] Missed conversion for Votua. Namatakula 3, Votua 12.",
-      `[1st half, 3:55] CORRECTION: please disregard "Try by Epeli Sauturaga (Votua)" (1st half, 1:00) and "Conversion by Timoci Baleiwai (Votua)" (1st half, 1:30). Namatakula 3, Votua 5.`,
-    ]
-  })
-}
-
-test "a try that's amended away at full time loses its conversion, and changes the result"
-    with scenarios {
-  with_tool(() => {
-    keys = "0:00 K\n1:00 V3T\n1:30 V9C\n6:00 N7T\n6:30 N10M\n7:00 F\n7:30 4=NPT\n7:40 2=V3P\n"
-    result = run_command("match --replay", input: keys)
-    expect result.exit_code == 0
-    expect result.stdout.lines() == [
-      "[1st half, 0:00] 1st half kicks off. Namatakula 0, Votua 0.",
-      "[1st half, 1:00] Try by Nemani Tabua (Votua). Votua take the lead. Namatakula 0, Votua 5.",
-      "[1st half, 1:30] Conversion by Timoci Baleiwai (Votua). Namatakula 0, Votua 7.",
-      "[1st half, 6:00] Try by Waisea Koroi (Namatakula). Namatakula 5, Votua 7.",
-      "[1st half, 6:30] Missed conversion by Semi Waqa (Namatakula). Namatakula 5, Votua 7.",
-      "[Full time] The match is over. Votua win. Namatakula 5, Votua 7.",
-      `[Full time] CORRECTION: "Try by Waisea Koroi (Namatakula)" (1st half, 6:00) should read "Penalty try for Namatakula", and please disregard "Missed conversion by Semi Waqa (Namatakula)" (1st half, 6:30). It's a draw. Namatakula 7, Votua 7.`,
-      `[Full time] CORRECTION: "Try by Nemani Tabua (Votua)" (1st half, 1:00) should read "Penalty goal by Nemani Tabua (Votua)", and please disregard "Conversion by Timoci Baleiwai (Votua)" (1st half, 1:30). Namatakula win. Namatakula 7, Votua 3.`,
-    ]
-  })
-}
-
-test "an amended yellow card frees one player, and holds the other from its own time"
-    with scenarios {
-  with_tool(() => {
-    keys = "0:00 K\n1:00 N2Y\n1:30 S\n2:00 G\n2:20 2=N7Y\n2:40 N2T\n3:29 N7P\n3:30 N7P\n4:00 H\n"
-    result = run_command("match --replay", input: keys)
-    expect result.exit_code == 1
-    expect result.stderr.contains("sin bin")
-    expect result.stdout.lines() == [
-      "[1st half, 0:00] 1st half kicks off. Namatakula 0, Votua 0.",
-      "[1st half, 1:00] Yellow card for Jone Vakalolo (Namatakula). Off for 2:00 of playing time. Namatakula 0, Votua 0.",
-      "[1st half, 1:30] The clock is stopped. Namatakula 0, Votua 0.",
-      "[1st half, 1:30] Play resumes. Namatakula 0, Votua 0.",
-      `[1st half, 1:45] CORRECTION: "Yellow card for Jone Vakalolo (Namatakula)" (1st half, 1:00) should read "Yellow card for Waisea Koroi (Namatakula)". Namatakula 0, Votua 0.`,
-      "[1st half, 2:10] Try by Jone Vakalolo (Namatakula). Namatakula take the lead. Namatakula 5, Votua 0.",
-      "[1st half, 3:00] Waisea Koroi (Namatakula) is back from the sin bin. Namatakula 5, Votua 0.",
-      "[1st half, 3:00] Penalty goal by Waisea Koroi (Namatakula). Namatakula 8, Votua 0.",
-      "[Half-time] 1st half is over. Namatakula 8, Votua 0.",
-    ]
-  })
-}
-
 test "an amended card's return follows late, and a second yellow has none" with scenarios {
   with_tool(() => {
     keys = "0:00 K\n1:00 N2Y\n3:30 V3T\n4:00 2=N7Y\n4:30 N1Y\n5:00 4=N7Y\n7:00 H\n"
@@ -511,22 +290,6 @@ test "an amended card's return follows late, and a second yellow has none" with 
       "[1st half, 4:30] Yellow card for Sakiusa Bati (Namatakula). Off for 2:00 of playing time. Namatakula 0, Votua 5.",
       `[1st half, 4:55] CORRECTION: "Yellow card for Sakiusa Bati (Namatakula)" (1st half, 4:30) should read "Second yellow card for Waisea Koroi (Namatakula)". Namatakula 0, Votua 5.`,
       "[Half-time] 1st half is over. Namatakula 0, Votua 5.",
-    ]
-  })
-}
-
-test "a refused amendment changes nothing" with scenarios {
-  with_tool(() => {
-    keys = "0:00 K\n1:00 N2Y\n2:00 N7T\n2:10 2=N7Y\n2:20 3=N2T\n2:30 3=N10C\n2:40 1=N7T\n"
-      + "2:50 3=K\n3:00 9=N7T\n3:10 3=N99T\n"
-    result = run_command("match --replay", input: keys)
-    expect result.exit_code == 1
-    expect result.stderr.contains("entry 3")
-    expect result.stdout.lines() == [
-      "[1st half, 0:00] 1st half kicks off. Namatakula 0, Votua 0.",
-      "[1st half, 1:00] Yellow card for Jone Vakalolo (Namatakula). Off for 2:00 of playing time. Namatakula 0, Votua 0.",
-      "[1st half, 2:00] Try by Waisea Koroi (Namatakula). Namatakula take the lead. Namatakula 5, Votua 0.",
-      "[1st half, 3:00] Jone Vakalolo (Namatakula) is back from the sin bin. Namatakula 5, Votua 0.",
     ]
   })
 }

@@ -1,5 +1,5 @@
 // Runs the real main on a simulated machine, where the file `match` is the sample match.
-import server/scenarios { run_command }
+import server/scenarios { CommandResult, run_command }
 import ../main
 import ../samples { sample_text }
 
@@ -8,6 +8,15 @@ pub fn with_files(files: [(Str, [u8])], scene: fn()) {
 }
 
 pub fn with_tool(scene: fn()) { with_files([("match", sample_text())], scene) }
+
+pub fn replay(keys: Str, options: Str = "") -> CommandResult {
+  var result = CommandResult {}
+  with_tool(() => {
+    result = run_command("match --replay {options}", input: "{keys}\n")
+  })
+
+  result
+}
 
 // Replays the keys. Followers have to get just these updates, and the scorer's notes have to
 // contain each of `notes`.
@@ -18,10 +27,8 @@ pub fn check_replay(
   notes: [Str] = [],
   options: Str = "",
 ) {
-  with_tool(() => {
-    result = run_command("match --replay {options}", input: "{keys}\n")
-    expect result.stdout == "{updates}\n"
-    expect result.exit_code == exit_code
-    for note in notes { expect result.stderr.contains(note) }
-  })
+  result = replay(keys, options)
+  expect result.stdout == "{updates}\n"
+  expect result.exit_code == exit_code
+  for note in notes { expect result.stderr.contains(note) }
 }
