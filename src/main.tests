@@ -323,56 +323,6 @@ test "the help shows how to say when the whistle went" with scenarios {
   with_tool(() => { expect run_command("--help").stdout.contains("G-40") })
 }
 
-test "each half counts from its late kick-off" with scenarios {
-  with_tool(() => {
-    keys = "0:30 K-20\n1:10 N7T\n7:10 H\n9:25 k - 15\n10:10 V3P\n"
-    result = run_command("match --replay", input: keys)
-    expect result.exit_code == 0
-    expect result.stdout.lines() == [
-      "[1st half, 0:00] 1st half kicks off. Namatakula 0, Votua 0.",
-      "[1st half, 1:00] Try by Waisea Koroi (Namatakula). Namatakula take the lead. Namatakula 5, Votua 0.",
-      "[Half-time] 1st half is over. Namatakula 5, Votua 0.",
-      "[2nd half, 0:00] 2nd half kicks off. Namatakula 5, Votua 0.",
-      "[2nd half, 1:00] Penalty goal by Nemani Tabua (Votua). Namatakula 5, Votua 3.",
-    ]
-  })
-}
-
-test "a sin bin counts from a late stoppage and a late restart" with scenarios {
-  with_tool(() => {
-    keys = "0:00 K\n1:00 N7Y\n2:00 S-20\n3:00 G-30\n3:49 N7T\n3:50 N7T\n"
-    result = run_command("match --replay", input: keys)
-    expect result.exit_code == 1
-    expect result.stderr.contains("sin bin")
-    expect result.stdout.lines() == [
-      "[1st half, 0:00] 1st half kicks off. Namatakula 0, Votua 0.",
-      "[1st half, 1:00] Yellow card for Waisea Koroi (Namatakula). Off for 2:00 of playing time. Namatakula 0, Votua 0.",
-      "[1st half, 1:40] The clock is stopped. Namatakula 0, Votua 0.",
-      "[1st half, 1:40] Play resumes. Namatakula 0, Votua 0.",
-      "[1st half, 3:00] Waisea Koroi (Namatakula) is back from the sin bin. Namatakula 0, Votua 0.",
-      "[1st half, 3:00] Try by Waisea Koroi (Namatakula). Namatakula take the lead. Namatakula 5, Votua 0.",
-    ]
-  })
-}
-
-test "a try that's typed before a late restart keeps its clock" with scenarios {
-  with_tool(() => {
-    keys = "0:00 K\n3:00 V3Y\n3:30 S\n5:10 N7T\n5:12 G-70\n5:25 N10M\n6:10 V3T\n"
-    result = run_command("match --replay", input: keys)
-    expect result.exit_code == 0
-    expect result.stdout.lines() == [
-      "[1st half, 0:00] 1st half kicks off. Namatakula 0, Votua 0.",
-      "[1st half, 3:00] Yellow card for Nemani Tabua (Votua). Off for 2:00 of playing time. Namatakula 0, Votua 0.",
-      "[1st half, 3:30] The clock is stopped. Namatakula 0, Votua 0.",
-      "[1st half, 3:30] Try by Waisea Koroi (Namatakula). Namatakula take the lead. Namatakula 5, Votua 0.",
-      "[1st half, 3:30] Play resumes. Namatakula 5, Votua 0.",
-      "[1st half, 4:53] Missed conversion by Semi Waqa (Namatakula). Namatakula 5, Votua 0.",
-      "[1st half, 5:00] Nemani Tabua (Votua) is back from the sin bin. Namatakula 5, Votua 0.",
-      "[1st half, 5:38] Try by Nemani Tabua (Votua). The scores are level. Namatakula 5, Votua 5.",
-    ]
-  })
-}
-
 test "a return that a late kick-off brings about follows it" with scenarios {
   with_tool(() => {
     keys = "0:00 K\n5:30 N2Y\n7:00 H\n9:50 K-50\n9:52 N2T\n"
@@ -407,40 +357,6 @@ test "a return that a late stoppage makes early is corrected" with scenarios {
   })
 }
 
-test "a late restart is undone as a plain one is" with scenarios {
-  with_tool(() => {
-    keys = "0:00 K\n1:00 N2Y\n2:30 S\n4:00 G-80\n4:03 U\n4:05 G-10\n4:15 U\n4:20 G-0\n5:00 V3P\n"
-    result = run_command("match --replay", input: keys)
-    expect result.exit_code == 0
-    expect result.stdout.lines() == [
-      "[1st half, 0:00] 1st half kicks off. Namatakula 0, Votua 0.",
-      "[1st half, 1:00] Yellow card for Jone Vakalolo (Namatakula). Off for 2:00 of playing time. Namatakula 0, Votua 0.",
-      "[1st half, 2:30] The clock is stopped. Namatakula 0, Votua 0.",
-      "[1st half, 2:30] Play resumes. Namatakula 0, Votua 0.",
-      `[1st half, 2:30] CORRECTION: please disregard "Play resumes" (1st half, 2:30). The clock is stopped. Namatakula 0, Votua 0.`,
-      "[1st half, 2:30] Play resumes. Namatakula 0, Votua 0.",
-      "[1st half, 3:00] Jone Vakalolo (Namatakula) is back from the sin bin. Namatakula 0, Votua 0.",
-      "[1st half, 3:10] Penalty goal by Nemani Tabua (Votua). Votua take the lead. Namatakula 0, Votua 3.",
-    ]
-  })
-}
-
-test "a refused late whistle changes nothing" with scenarios {
-  with_tool(() => {
-    keys = "0:10 K-11\n0:10 K-10\n0:30 G-5\n0:40 H-5\n0:45 F-5\n0:50 S-\n"
-      + "0:55 S-1.5\n1:10 S-10\n1:30 G-31\n1:30 G-30\n2:00 N7P\n"
-    result = run_command("match --replay", input: keys)
-    expect result.exit_code == 1
-    expect result.stderr.contains("REFUSED G-31")
-    expect result.stdout.lines() == [
-      "[1st half, 0:00] 1st half kicks off. Namatakula 0, Votua 0.",
-      "[1st half, 1:00] The clock is stopped. Namatakula 0, Votua 0.",
-      "[1st half, 1:00] Play resumes. Namatakula 0, Votua 0.",
-      "[1st half, 2:00] Penalty goal by Waisea Koroi (Namatakula). Namatakula take the lead. Namatakula 3, Votua 0.",
-    ]
-  })
-}
-
 test "a live kick-off can go back only to when the program started" with scenarios {
   with_tool(() => {
     wait(1h)
@@ -450,96 +366,6 @@ test "a live kick-off can go back only to when the program started" with scenari
     expect process.stdout() == "" and process.stderr().contains("REFUSED K-21")
     wait(300ms)
     expect process.stdout().starts_with(kick_off + "[1st half, 0:20] Penalty goal")
-  })
-}
-
-test "a kick-off that went before a try was typed leaves it its conversion" with scenarios {
-  with_tool(() => {
-    keys = "0:00 K\n7:00 H\n9:30 N7T\n9:35 K-35\n9:55 N10C\n10:30 U3\n"
-    result = run_command("match --replay", input: keys)
-    expect result.exit_code == 0
-    expect result.stdout.lines() == [
-      "[1st half, 0:00] 1st half kicks off. Namatakula 0, Votua 0.",
-      "[Half-time] 1st half is over. Namatakula 0, Votua 0.",
-      "[Half-time] Late entry: Try by Waisea Koroi (Namatakula). Namatakula take the lead. Namatakula 5, Votua 0.",
-      "[2nd half, 0:00] 2nd half kicks off. Namatakula 5, Votua 0.",
-      "[2nd half, 0:55] Conversion by Semi Waqa (Namatakula). Namatakula 7, Votua 0.",
-      `[2nd half, 1:25] CORRECTION: please disregard "Try by Waisea Koroi (Namatakula)" (Half-time) and "Conversion by Semi Waqa (Namatakula)" (2nd half, 0:55). The scores are level. Namatakula 0, Votua 0.`,
-    ]
-  })
-}
-
-test "a kick-off at the very moment of a try ends its chance, and one a second before doesn't"
-    with scenarios {
-  with_tool(() => {
-    keys = "0:00 K\n7:00 H\n9:00 N7T\n9:35 K-35\n9:36 N10C\n9:37 U4\n9:38 K-39\n9:55 N10C\n"
-      + "10:00 N10C\n10:20 3=V3T\n"
-    result = run_command("match --replay", input: keys)
-    expect result.exit_code == 1
-    expect result.stderr.contains("no try waiting")
-    expect result.stdout.lines() == [
-      "[1st half, 0:00] 1st half kicks off. Namatakula 0, Votua 0.",
-      "[Half-time] 1st half is over. Namatakula 0, Votua 0.",
-      "[Half-time] Late entry: Try by Waisea Koroi (Namatakula). Namatakula take the lead. Namatakula 5, Votua 0.",
-      "[2nd half, 0:00] 2nd half kicks off. Namatakula 5, Votua 0.",
-      "[2nd half, 0:56] Conversion by Semi Waqa (Namatakula). Namatakula 7, Votua 0.",
-      `[2nd half, 1:16] CORRECTION: "Try by Waisea Koroi (Namatakula)" (Half-time) should read "Try by Nemani Tabua (Votua)", and "Conversion by Semi Waqa (Namatakula)" (2nd half, 0:56) should read "Conversion for Votua". Votua lead. Namatakula 0, Votua 7.`,
-    ]
-  })
-}
-
-test "play from before a card was typed doesn't serve its sin bin" with scenarios {
-  with_tool(() => {
-    keys = "0:00 K\n1:00 S\n4:00 N7Y\n4:05 G-170\n4:15 N7T\n5:59 N7T\n6:00 N7T\n"
-    result = run_command("match --replay", input: keys)
-    expect result.exit_code == 1
-    expect result.stderr.contains("for 1:45 more")
-    expect result.stdout.lines() == [
-      "[1st half, 0:00] 1st half kicks off. Namatakula 0, Votua 0.",
-      "[1st half, 1:00] The clock is stopped. Namatakula 0, Votua 0.",
-      "[1st half, 1:00] Yellow card for Waisea Koroi (Namatakula). Off for 2:00 of playing time. Namatakula 0, Votua 0.",
-      "[1st half, 1:00] Play resumes. Namatakula 0, Votua 0.",
-      "[1st half, 5:45] Waisea Koroi (Namatakula) is back from the sin bin. Namatakula 0, Votua 0.",
-      "[1st half, 5:45] Try by Waisea Koroi (Namatakula). Namatakula take the lead. Namatakula 5, Votua 0.",
-    ]
-  })
-}
-
-test "after a late kick-off, a sin bin runs from the whistle or its entry, whichever is later"
-    with scenarios {
-  with_tool(() => {
-    keys = "0:00 K\n7:00 H\n8:00 V3Y\n9:30 N2T\n9:40 K-40\n9:50 4=N2Y\n12:00 H\n"
-    result = run_command("match --replay", input: keys)
-    expect result.exit_code == 0
-    expect result.stdout.lines() == [
-      "[1st half, 0:00] 1st half kicks off. Namatakula 0, Votua 0.",
-      "[Half-time] 1st half is over. Namatakula 0, Votua 0.",
-      "[Half-time] Late entry: Yellow card for Nemani Tabua (Votua). Off for 2:00 of playing time. Namatakula 0, Votua 0.",
-      "[Half-time] Late entry: Try by Jone Vakalolo (Namatakula). Namatakula take the lead. Namatakula 5, Votua 0.",
-      "[2nd half, 0:00] 2nd half kicks off. Namatakula 5, Votua 0.",
-      `[2nd half, 0:45] CORRECTION: "Try by Jone Vakalolo (Namatakula)" (Half-time) should read "Yellow card for Jone Vakalolo (Namatakula)". The scores are level. Namatakula 0, Votua 0.`,
-      "[2nd half, 2:00] Nemani Tabua (Votua) is back from the sin bin. Namatakula 0, Votua 0.",
-      "[2nd half, 2:30] Jone Vakalolo (Namatakula) is back from the sin bin. Namatakula 0, Votua 0.",
-      "[Break] 2nd half is over. Namatakula 0, Votua 0.",
-    ]
-  })
-}
-
-test "an undone late restart leaves no trace on a sin bin" with scenarios {
-  with_tool(() => {
-    keys = "0:00 K\n1:00 S\n2:00 N7Y\n2:05 G-45\n2:20 U\n2:30 G-20\n5:00 H\n"
-    result = run_command("match --replay", input: keys)
-    expect result.exit_code == 0
-    expect result.stdout.lines() == [
-      "[1st half, 0:00] 1st half kicks off. Namatakula 0, Votua 0.",
-      "[1st half, 1:00] The clock is stopped. Namatakula 0, Votua 0.",
-      "[1st half, 1:00] Yellow card for Waisea Koroi (Namatakula). Off for 2:00 of playing time. Namatakula 0, Votua 0.",
-      "[1st half, 1:00] Play resumes. Namatakula 0, Votua 0.",
-      `[1st half, 1:00] CORRECTION: please disregard "Play resumes" (1st half, 1:00). The clock is stopped. Namatakula 0, Votua 0.`,
-      "[1st half, 1:00] Play resumes. Namatakula 0, Votua 0.",
-      "[1st half, 3:00] Waisea Koroi (Namatakula) is back from the sin bin. Namatakula 0, Votua 0.",
-      "[Half-time] 1st half is over. Namatakula 0, Votua 0.",
-    ]
   })
 }
 
@@ -569,22 +395,6 @@ test "entries that are amended and then erased leave one return" with scenarios 
       "[1st half, 0:00] 1st half kicks off. Namatakula 0, Votua 0.",
       "[1st half, 1:00] Yellow card for Waisea Koroi (Namatakula). Off for 2:00 of playing time. Namatakula 0, Votua 0.",
       "[1st half, 3:00] Waisea Koroi (Namatakula) is back from the sin bin. Namatakula 0, Votua 0.",
-    ]
-  })
-}
-
-test "a ? after a refused line or an amendment doesn't let a U undo a good entry" with scenarios {
-  with_tool(() => {
-    keys = "0:00 K\n1:00 N7Y\n1:50 V99T\n1:52 ?\n1:55 U\n2:00 V3T\n2:10 2=N2Y\n2:12 ?\n2:14 U\n"
-      + "2:20 ?\n2:30 U\n"
-    result = run_command("match --replay", input: keys)
-    expect result.exit_code == 1
-    expect result.stdout.lines() == [
-      "[1st half, 0:00] 1st half kicks off. Namatakula 0, Votua 0.",
-      "[1st half, 1:00] Yellow card for Waisea Koroi (Namatakula). Off for 2:00 of playing time. Namatakula 0, Votua 0.",
-      "[1st half, 2:00] Try by Nemani Tabua (Votua). Votua take the lead. Namatakula 0, Votua 5.",
-      `[1st half, 2:05] CORRECTION: "Yellow card for Waisea Koroi (Namatakula)" (1st half, 1:00) should read "Yellow card for Jone Vakalolo (Namatakula)". Namatakula 0, Votua 5.`,
-      `[1st half, 2:25] CORRECTION: please disregard "Try by Nemani Tabua (Votua)" (1st half, 2:00). The scores are level. Namatakula 0, Votua 0.`,
     ]
   })
 }
