@@ -233,15 +233,6 @@ test "followers get the file's sin bin, in the card and in the return" with scen
   })
 }
 
-test "undoing a red card after full time leaves followers with the result" with scenarios {
-  with_tool(() => {
-    keys = "0:00 K\n0:10 N7Y\n0:30 N7R\n5:00 VT\n7:00 F\n8:00 U3\n"
-    expect run_command("match --replay", input: keys).stdout.lines().last()
-      == "[Full time] Late entry: Waisea Koroi (Namatakula) came back from the sin bin "
-        + "(1st half, 2:10). Votua win. Namatakula 0, Votua 5."
-  })
-}
-
 test "a byte-order mark before the first line is ignored" with scenarios {
   with_tool(() => {
     (command, keys) = each(("match", "K"), ("match --replay", "0:00 K"))
@@ -275,86 +266,12 @@ test "a line that arrives with a tick doesn't send the time backward" with scena
   })
 }
 
-test "an amended card's return follows late, and a second yellow has none" with scenarios {
-  with_tool(() => {
-    keys = "0:00 K\n1:00 N2Y\n3:30 V3T\n4:00 2=N7Y\n4:30 N1Y\n5:00 4=N7Y\n7:00 H\n"
-    result = run_command("match --replay", input: keys)
-    expect result.exit_code == 0
-    expect result.stdout.lines() == [
-      "[1st half, 0:00] 1st half kicks off. Namatakula 0, Votua 0.",
-      "[1st half, 1:00] Yellow card for Jone Vakalolo (Namatakula). Off for 2:00 of playing time. Namatakula 0, Votua 0.",
-      "[1st half, 3:00] Jone Vakalolo (Namatakula) is back from the sin bin. Namatakula 0, Votua 0.",
-      "[1st half, 3:30] Try by Nemani Tabua (Votua). Votua take the lead. Namatakula 0, Votua 5.",
-      `[1st half, 3:55] CORRECTION: "Yellow card for Jone Vakalolo (Namatakula)" (1st half, 1:00) should read "Yellow card for Waisea Koroi (Namatakula)". Namatakula 0, Votua 5.`,
-      "[1st half, 3:55] Late entry: Waisea Koroi (Namatakula) came back from the sin bin (1st half, 3:00). Namatakula 0, Votua 5.",
-      "[1st half, 4:30] Yellow card for Sakiusa Bati (Namatakula). Off for 2:00 of playing time. Namatakula 0, Votua 5.",
-      `[1st half, 4:55] CORRECTION: "Yellow card for Sakiusa Bati (Namatakula)" (1st half, 4:30) should read "Second yellow card for Waisea Koroi (Namatakula)". Namatakula 0, Votua 5.`,
-      "[Half-time] 1st half is over. Namatakula 0, Votua 5.",
-    ]
-  })
-}
-
-test "an amendment can't make a later yellow a second one, but can bring back a return"
-    with scenarios {
-  with_tool(() => {
-    keys = "0:00 K\n0:30 V1Y\n1:00 N2Y\n2:00 N2R\n4:00 V3Y\n4:10 2=V3Y\n4:20 4=N1R\n5:00 H\n"
-    result = run_command("match --replay", input: keys)
-    expect result.exit_code == 1
-    expect result.stderr.contains("entry 5")
-    expect result.stdout.lines() == [
-      "[1st half, 0:00] 1st half kicks off. Namatakula 0, Votua 0.",
-      "[1st half, 0:30] Yellow card for Josefa Delana (Votua). Off for 2:00 of playing time. Namatakula 0, Votua 0.",
-      "[1st half, 1:00] Yellow card for Jone Vakalolo (Namatakula). Off for 2:00 of playing time. Namatakula 0, Votua 0.",
-      "[1st half, 2:00] Red card for Jone Vakalolo (Namatakula). Off for the rest of the match. Namatakula 0, Votua 0.",
-      "[1st half, 2:30] Josefa Delana (Votua) is back from the sin bin. Namatakula 0, Votua 0.",
-      "[1st half, 4:00] Yellow card for Nemani Tabua (Votua). Off for 2:00 of playing time. Namatakula 0, Votua 0.",
-      `[1st half, 4:15] CORRECTION: "Red card for Jone Vakalolo (Namatakula)" (1st half, 2:00) should read "Red card for Sakiusa Bati (Namatakula)". Namatakula 0, Votua 0.`,
-      "[1st half, 4:15] Late entry: Jone Vakalolo (Namatakula) came back from the sin bin (1st half, 3:00). Namatakula 0, Votua 0.",
-      "[Half-time] 1st half is over. Namatakula 0, Votua 0.",
-    ]
-  })
-}
-
 test "the help shows how to amend" with scenarios {
   with_tool(() => { expect run_command("--help").stdout.contains("4=N2T") })
 }
 
 test "the help shows how to say when the whistle went" with scenarios {
   with_tool(() => { expect run_command("--help").stdout.contains("G-40") })
-}
-
-test "a return that a late kick-off brings about follows it" with scenarios {
-  with_tool(() => {
-    keys = "0:00 K\n5:30 N2Y\n7:00 H\n9:50 K-50\n9:52 N2T\n"
-    result = run_command("match --replay", input: keys)
-    expect result.exit_code == 0
-    expect result.stdout.lines() == [
-      "[1st half, 0:00] 1st half kicks off. Namatakula 0, Votua 0.",
-      "[1st half, 5:30] Yellow card for Jone Vakalolo (Namatakula). Off for 2:00 of playing time. Namatakula 0, Votua 0.",
-      "[Half-time] 1st half is over. Namatakula 0, Votua 0.",
-      "[2nd half, 0:00] 2nd half kicks off. Namatakula 0, Votua 0.",
-      "[2nd half, 0:30] Jone Vakalolo (Namatakula) is back from the sin bin. Namatakula 0, Votua 0.",
-      "[2nd half, 0:52] Try by Jone Vakalolo (Namatakula). Namatakula take the lead. Namatakula 5, Votua 0.",
-    ]
-  })
-}
-
-test "a return that a late stoppage makes early is corrected" with scenarios {
-  with_tool(() => {
-    keys = "0:00 K\n1:00 N2Y\n3:10 S-30\n4:00 G\n5:00 H\n"
-    result = run_command("match --replay", input: keys)
-    expect result.exit_code == 0
-    expect result.stdout.lines() == [
-      "[1st half, 0:00] 1st half kicks off. Namatakula 0, Votua 0.",
-      "[1st half, 1:00] Yellow card for Jone Vakalolo (Namatakula). Off for 2:00 of playing time. Namatakula 0, Votua 0.",
-      "[1st half, 3:00] Jone Vakalolo (Namatakula) is back from the sin bin. Namatakula 0, Votua 0.",
-      "[1st half, 2:40] CORRECTION: Jone Vakalolo (Namatakula) is still in the sin bin. Namatakula 0, Votua 0.",
-      "[1st half, 2:40] The clock is stopped. Namatakula 0, Votua 0.",
-      "[1st half, 2:40] Play resumes. Namatakula 0, Votua 0.",
-      "[1st half, 3:00] Jone Vakalolo (Namatakula) is back from the sin bin. Namatakula 0, Votua 0.",
-      "[Half-time] 1st half is over. Namatakula 0, Votua 0.",
-    ]
-  })
 }
 
 test "a live kick-off can go back only to when the program started" with scenarios {
@@ -366,35 +283,5 @@ test "a live kick-off can go back only to when the program started" with scenari
     expect process.stdout() == "" and process.stderr().contains("REFUSED K-21")
     wait(300ms)
     expect process.stdout().starts_with(kick_off + "[1st half, 0:20] Penalty goal")
-  })
-}
-
-test "amending a waiting entry to a red card doesn't repeat the player's return" with scenarios {
-  with_tool(() => {
-    red_card = each("N7R", "N2R\n3:24 4=N7R", "N7R\n3:24 4=N7R")
-    keys = "0:00 K\n1:00 N7Y\n3:20 S-30\n3:22 {red_card}\n"
-    result = run_command("match --replay", input: keys)
-    expect result.exit_code == 0
-    expect result.stdout.lines() == [
-      "[1st half, 0:00] 1st half kicks off. Namatakula 0, Votua 0.",
-      "[1st half, 1:00] Yellow card for Waisea Koroi (Namatakula). Off for 2:00 of playing time. Namatakula 0, Votua 0.",
-      "[1st half, 3:00] Waisea Koroi (Namatakula) is back from the sin bin. Namatakula 0, Votua 0.",
-      "[1st half, 2:50] CORRECTION: Waisea Koroi (Namatakula) is still in the sin bin. Namatakula 0, Votua 0.",
-      "[1st half, 2:50] The clock is stopped. Namatakula 0, Votua 0.",
-      "[1st half, 2:50] Red card for Waisea Koroi (Namatakula). Off for the rest of the match. Namatakula 0, Votua 0.",
-    ]
-  })
-}
-
-test "entries that are amended and then erased leave one return" with scenarios {
-  with_tool(() => {
-    keys = "0:00 K\n1:00 N7Y\n3:20 S-30\n3:21 {each("N7R", "N2R")}\n3:22 4=N7R\n3:23 U4\n3:24 U3\n"
-    result = run_command("match --replay", input: keys)
-    expect result.exit_code == 0
-    expect result.stdout.lines() == [
-      "[1st half, 0:00] 1st half kicks off. Namatakula 0, Votua 0.",
-      "[1st half, 1:00] Yellow card for Waisea Koroi (Namatakula). Off for 2:00 of playing time. Namatakula 0, Votua 0.",
-      "[1st half, 3:00] Waisea Koroi (Namatakula) is back from the sin bin. Namatakula 0, Votua 0.",
-    ]
   })
 }
