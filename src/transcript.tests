@@ -5,7 +5,7 @@ import unix
 import server/scenarios { HostProcess, run_command, start_command, wait }
 import ./clock { Whistle }
 import ./desk { Desk }
-import ./faults { BrokenInput, SlowReader }
+import ./tests/faults { BrokenInput, SlowReader }
 import ./main
 import ./model { HoldSeconds, Model, Note, as_of, at_second }
 import ./scoresheet { Event, Player, Scoring }

@@ -1,6 +1,6 @@
 // A K, an S or a G that's typed late.
-import server/scenarios
-import ./harness { check_replay }
+import server/scenarios { start_command, wait }
+import ./harness { check_replay, kick_off, type_and_wait, with_sample }
 
 test "each half counts from its late kick-off" with scenarios {
   check_replay(
@@ -119,4 +119,16 @@ test "a forgotten H is mended by a late S and then H" with scenarios {
       [2nd half, 1:54] Try by Waisea Koroi (Namatakula). Namatakula take the lead. Namatakula 5, Votua 0.
       """,
   )
+}
+
+test "a live kick-off can go back only to when the program started" with scenarios {
+  with_sample(() => {
+    wait(1h)
+    process = start_command("match")
+    wait(20_500ms)
+    type_and_wait(process, "K-21\nK-20\nVP\n", 4900ms)
+    expect process.stdout() == "" and process.stderr().contains("REFUSED K-21")
+    wait(300ms)
+    expect process.stdout().starts_with(kick_off + "[1st half, 0:20] Penalty goal")
+  })
 }

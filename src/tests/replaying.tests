@@ -1,6 +1,32 @@
 // How --replay reads its lines.
-import server/scenarios
-import ./harness { check_replay }
+import server/scenarios { CommandResult, run_command }
+import ./harness { check_replay, kick_off, replay, with_sample }
+
+const final_keys: [u8] = embed "../../examples/final.txt"
+const final_updates: Str = embed "../../test/final.out"
+
+test "the example match replays" with scenarios {
+  with_sample(() => {
+    result = run_command("match --replay", input: final_keys)
+    expect result.exit_code == 0 and result.stdout == final_updates
+  })
+}
+
+test "a replay refuses a line whose time is missing or goes back" with scenarios {
+  result = replay("""
+    1:00\tK
+    N7T
+    0:59 N7T
+    2:00
+    """)
+  expect result == CommandResult {
+    exit_code: 1,
+    stdout: kick_off,
+    stderr: "  > 1. 1st half kicks off\n"
+      + "  > REFUSED N7T: expected a time first, such as 1:12\n"
+      + "  > REFUSED 0:59 N7T: the time is already 1:00\n",
+  }
+}
 
 test "a replay skips comments, and a line that's refused for its time blocks a plain U"
     with scenarios {
