@@ -7,25 +7,25 @@ import ./scoresheet { Change, Event, Player, Scoring }
 import ./setup { Kind, Method, Side }
 
 // `second` is when it was typed, and `ago` is the number after a late key.
-pub data Note { number: Int, second: Int, event: Event, ago: Int = 0 }
+pub data ModelEntry { number: Int, second: Int, event: Event, ago: Int = 0 }
 
-pub data Model { sin_bin_seconds: Int, notes: List<Note> = [], now: Int = 0 }
+pub data Model { sin_bin_seconds: Int, entries: List<ModelEntry> = [], now: Int = 0 }
 
-pub fn Note.moment(self) -> Int { @second - @ago }
+pub fn ModelEntry.moment(self) -> Int { @second - @ago }
 
 // The match as it was just after an entry.
-pub fn as_of(model: Model, note: Note) -> Model {
-  notes = model.notes.filter(other => other.number <= note.number)
-  Model { ..model, notes, now: note.moment() }
+pub fn as_of(model: Model, entry: ModelEntry) -> Model {
+  entries = model.entries.filter(other => other.number <= entry.number)
+  Model { ..model, entries, now: entry.moment() }
 }
 
 // The match as it had been typed at the end of a second.
 pub fn at_second(model: Model, second: Int) -> Model {
-  Model { ..model, notes: model.notes.filter(note => note.second <= second), now: second }
+  Model { ..model, entries: model.entries.filter(entry => entry.second <= second), now: second }
 }
 
 fn Model.last_whistle(self, second: Int) -> Event? {
-  @notes.last_where(note => note.moment() <= second and note.event is :whistle(_))?.event
+  @entries.last_where(entry => entry.moment() <= second and entry.event is :whistle(_))?.event
 }
 
 pub fn Model.seconds_played(self, from: Int, to: Int) -> Int {
@@ -39,28 +39,28 @@ pub fn Model.seconds_played(self, from: Int, to: Int) -> Int {
 
 fn Model.played(self) -> Int { @seconds_played(0, @now) }
 
-pub fn Model.has_served(self, card: Note) -> Bool {
+pub fn Model.has_served(self, card: ModelEntry) -> Bool {
   @seconds_played(card.second, @now) >= @sin_bin_seconds
 }
 
 fn Model.is_sent_off(self, player: Player) -> Bool {
-  known = @notes.map(note => note.event)
+  known = @entries.map(entry => entry.event)
   known.has(:card(player, :red)) or known.count(event => event == :card(player, :yellow)) == 2
 }
 
 fn Model.is_on_field(self, player: Player) -> Bool {
   not @is_sent_off(player)
-    and @notes.all(note => note.event != :card(player, :yellow) or @has_served(note))
+    and @entries.all(entry => entry.event != :card(player, :yellow) or @has_served(entry))
 }
 
 fn Model.can_go_back(self, ago: Int) -> Bool {
   then = Model { ..self, now: @now - ago }
   played = then.played()
-  then.now >= 0 and @notes.all(note => {
-    if note.event is :whistle(_) {
-      note.moment() <= then.now
+  then.now >= 0 and @entries.all(entry => {
+    if entry.event is :whistle(_) {
+      entry.moment() <= then.now
     } else {
-      as_of(self, note).played() <= played
+      as_of(self, entry).played() <= played
     }
   })
 }
@@ -74,7 +74,7 @@ pub fn Model.allows(self, event: Event, ago: Int) -> Bool {
     :whistle(:restart) => last is :stop
     :whistle(:end_half) => last is :kick_off | :stop | :restart | :full_time
     :whistle(:full_time) => last is not :full_time
-    :whistle(:reopen) => panic("the model notes an H as it was typed")
+    :whistle(:reopen) => panic("the model keeps an H as it was typed")
     :card(player, :red) => not @is_sent_off(player)
     :card(player, _) => @is_on_field(player)
     :score(scoring) => {
@@ -89,10 +89,10 @@ pub fn Model.allows(self, event: Event, ago: Int) -> Bool {
 
 fn Model.is_kick_owed(self, side: Side) -> Bool {
   var owed: Side? = none, scored_at = 0
-  for note in @notes {
-    if note.event is :whistle(:kick_off) and note.moment() >= scored_at { owed = none }
-    if note.event is :score(scoring) {
-      scored_at = note.second
+  for entry in @entries {
+    if entry.event is :whistle(:kick_off) and entry.moment() >= scored_at { owed = none }
+    if entry.event is :score(scoring) {
+      scored_at = entry.second
       owed = if scoring.method.kind is :convertible { scoring.side } else { none }
     }
   }
@@ -102,31 +102,31 @@ fn Model.is_kick_owed(self, side: Side) -> Bool {
 
 // Returns false if the undo is refused.
 pub fn Model.undo(edit self, index: Int) -> Bool {
-  event = @notes[index].event
-  later = copy @notes[index + 1..]
+  event = @entries[index].event
+  later = copy @entries[index + 1..]
   if event is :whistle(_) and not later.is_empty() { return false }
-  if event is :card(_, :yellow) and later.any(note => note.event == event) { return false }
+  if event is :card(_, :yellow) and later.any(entry => entry.event == event) { return false }
 
-  if @conversion_of(index) is some(kick) { @notes.retain(note => note.number != kick) }
-  _ = @notes.remove(index)
+  if @conversion_of(index) is some(kick) { @entries.retain(entry => entry.number != kick) }
+  _ = @entries.remove(index)
   true
 }
 
-// The number of this note's conversion, if it's a try that has one.
+// The number of this entry's conversion, if it's a try that has one.
 fn Model.conversion_of(self, index: Int) -> Int? {
-  :score(touchdown) = @notes[index].event else return none
-  next = try @notes[index + 1..].first_where(note => note.event is :score(_))
+  :score(touchdown) = @entries[index].event else return none
+  next = try @entries[index + 1..].first_where(entry => entry.event is :score(_))
   is_kick = next.event is :score(kick) and kick.method.kind is :conversion
   if touchdown.method.kind is :convertible and is_kick { next.number } else { none }
 }
 
-// Types the whole match again, with one note changed. Returns false if the amendment is refused.
+// Types the whole match again, with one entry changed. Returns false if the amendment is refused.
 pub fn Model.amend(edit self, index: Int, meant: Event) -> Bool {
-  if @notes[index].event is :whistle(_) or meant is :whistle(_) { return false }
+  if @entries[index].event is :whistle(_) or meant is :whistle(_) { return false }
   var again = Model { sin_bin_seconds: @sin_bin_seconds }
-  for at, note in @notes {
-    var event = if at == index { meant } else { note.event }
-    if @conversion_of(index) == note.number and note.event is :score(kick) {
+  for at, entry in @entries {
+    var event = if at == index { meant } else { entry.event }
+    if @conversion_of(index) == entry.number and entry.event is :score(kick) {
       :score(touchdown) = meant else continue
       if touchdown.method.kind is not :convertible { continue }
       if touchdown.side != kick.side {
@@ -134,29 +134,29 @@ pub fn Model.amend(edit self, index: Int, meant: Event) -> Bool {
       }
     }
 
-    again.now = note.second
-    if not again.allows(event, note.ago) { return false }
-    again.notes.push(Note { ..note, event })
-    if at != index and again.is_second_yellow(note) != @is_second_yellow(note) { return false }
+    again.now = entry.second
+    if not again.allows(event, entry.ago) { return false }
+    again.entries.push(ModelEntry { ..entry, event })
+    if at != index and again.is_second_yellow(entry) != @is_second_yellow(entry) { return false }
   }
 
-  @notes = again.notes
+  @entries = again.entries
   true
 }
 
-pub fn Model.is_second_yellow(self, note: Note) -> Bool {
-  note.event is :card(_, :yellow)
-    and @notes.any(other => other.number < note.number and other.event == note.event)
+pub fn Model.is_second_yellow(self, entry: ModelEntry) -> Bool {
+  entry.event is :card(_, :yellow)
+    and @entries.any(other => other.number < entry.number and other.event == entry.event)
 }
 
 // A player has returned unless he was sent off before the sin bin was served.
 pub fn Model.returned_cards(self) -> List<Int> {
-  @notes.filter_map(card => {
+  @entries.filter_map(card => {
     :card(player, :yellow) = card.event else return none
-    sending_off = @notes.first_where(
-      note => note.event is :card(_, _) and as_of(self, note).is_sent_off(player)
+    sending_off = @entries.first_where(
+      entry => entry.event is :card(_, _) and as_of(self, entry).is_sent_off(player)
     )
-    until = if sending_off is some(note) { as_of(self, note) } else { self }
+    until = if sending_off is some(entry) { as_of(self, entry) } else { self }
     if until.has_served(card) { card.number } else { none }
   })
 }
@@ -253,7 +253,7 @@ pub fn Model.random_event(self, edit rng: random.Rng) -> Event {
 // Half of all K, S and G keys are late, and some go back a second too far.
 pub fn Model.random_ago(self, event: Event, edit rng: random.Rng) -> Int {
   if event is not :whistle(:kick_off | :stop | :restart) or rng.below(2) == 0 { return 0 }
-  earliest = @notes.last_where(note => note.event is :whistle(_))?.moment() else 0
+  earliest = @entries.last_where(entry => entry.event is :whistle(_))?.moment() else 0
   rng.below(@now - earliest + 2)
 }
 
@@ -263,17 +263,17 @@ test "a follower believes just what the model says" (seed: u32, hold: HoldSecond
   var rng = random.new(seed), model = Model { sin_bin_seconds: 12 }, follower = Follower {}
   var feed = Feed.new(1s * model.sin_bin_seconds, 1s * hold)
   for _ in 0..75 {
-    if rng.below(5) == 0 and not model.notes.is_empty() {
-      index = rng.below(model.notes.size)
-      (number, meant) = (model.notes[index].number, model.random_amendment(edit rng))
+    if rng.below(5) == 0 and not model.entries.is_empty() {
+      index = rng.below(model.entries.size)
+      (number, meant) = (model.entries[index].number, model.random_amendment(edit rng))
       if not model.amend(index, meant) {
         if meant is not :whistle(_) { expect feed.amend(number, meant) fails _ }
       } else if feed.amend(number, meant) is some(update) {
         follower.hear(update)
       }
-    } else if rng.below(4) == 0 and not model.notes.is_empty() {
-      index = if rng.below(2) == 0 { model.notes.size - 1 } else { rng.below(model.notes.size) }
-      number = model.notes[index].number
+    } else if rng.below(4) == 0 and not model.entries.is_empty() {
+      index = if rng.below(2) == 0 { model.entries.size - 1 } else { rng.below(model.entries.size) }
+      number = model.entries[index].number
       if not model.undo(index) {
         expect feed.undo(number) fails _
       } else if feed.undo(number) is some(update) {
@@ -285,7 +285,7 @@ test "a follower believes just what the model says" (seed: u32, hold: HoldSecond
       if model.allows(event, ago) {
         entry = feed.record(event, 1s * ago)
         expect entry.clock.played == 1s * model.seconds_played(0, model.now - ago)
-        model.notes.push(Note { number: entry.number, second: model.now, event, ago })
+        model.entries.push(ModelEntry { number: entry.number, second: model.now, event, ago })
       } else {
         expect feed.record(event, 1s * ago) fails _
       }
@@ -296,8 +296,8 @@ test "a follower believes just what the model says" (seed: u32, hold: HoldSecond
     feed.advance_to(1s * model.now)
     while feed.next_update() is some(update) { follower.hear(update) }
 
-    seen = model.notes.filter(note => note.second + hold <= model.now)
-    expect follower.events.keys() == seen.map(note => note.number)
+    seen = model.entries.filter(entry => entry.second + hold <= model.now)
+    expect follower.events.keys() == seen.map(entry => entry.number)
     expect follower.returns.map(sin_bin => sin_bin.card).sorted()
       == at_second(model, model.now - hold).returned_cards()
   }

@@ -7,7 +7,7 @@ import ./clock { Whistle }
 import ./desk { Desk }
 import ./tests/faults { BrokenInput, SlowReader }
 import ./main
-import ./model { HoldSeconds, Model, Note, as_of, at_second }
+import ./model { HoldSeconds, Model, ModelEntry, as_of, at_second }
 import ./scoresheet { Event, Player, Scoring }
 import ./setup { Draft, Kind, Method, Side }
 
@@ -46,18 +46,18 @@ fn keys_for(event: Event) -> Text {
 }
 
 fn latest_whistle(model: Model) -> Event? {
-  model.notes.last_where(note => note.event is :whistle(_))?.event
+  model.entries.last_where(entry => entry.event is :whistle(_))?.event
 }
 
 fn period(model: Model) -> Text {
-  kick_offs = model.notes.count(note => note.event is :whistle(:kick_off))
+  kick_offs = model.entries.count(entry => entry.event is :whistle(:kick_off))
   if kick_offs > 3 { return "Extra period {kick_offs - 2}" }
   ["1st half", "2nd half", "Extra time"][kick_offs - 1]
 }
 
 fn clock_text(model: Model) -> Text {
-  start =
-    model.notes.last_where(note => note.event is :whistle(:kick_off)) else return "Before kick-off"
+  start = model.entries.last_where(entry => entry.event is :whistle(:kick_off))
+    else return "Before kick-off"
   match latest_whistle(model) {
     some(:whistle(:full_time)) => "Full time"
     some(:whistle(:end_half)) => if period(model) == "1st half" { "Half-time" } else { "Break" }
@@ -65,23 +65,23 @@ fn clock_text(model: Model) -> Text {
   }
 }
 
-fn follows_full_time(model: Model, note: Note) -> Bool {
-  earlier = Model { ..model, notes: model.notes.filter(other => other.number < note.number) }
+fn follows_full_time(model: Model, entry: ModelEntry) -> Bool {
+  earlier = Model { ..model, entries: model.entries.filter(other => other.number < entry.number) }
   latest_whistle(earlier) is some(:whistle(:full_time))
 }
 
-fn title(model: Model, note: Note) -> Text {
-  match note.event {
-    :whistle(:kick_off) => "{period(as_of(model, note))} kicks off"
+fn title(model: Model, entry: ModelEntry) -> Text {
+  match entry.event {
+    :whistle(:kick_off) => "{period(as_of(model, entry))} kicks off"
     :whistle(:stop) => "The clock is stopped"
     :whistle(:restart) => "Play resumes"
-    :whistle(:end_half) if follows_full_time(model, note) => "The match is not over after all"
-    :whistle(:end_half) => "{period(as_of(model, note))} is over"
+    :whistle(:end_half) if follows_full_time(model, entry) => "The match is not over after all"
+    :whistle(:end_half) => "{period(as_of(model, entry))} is over"
     :whistle(:full_time) => "The match is over"
-    :whistle(:reopen) => panic("the model notes an H as it was typed")
+    :whistle(:reopen) => panic("the model keeps an H as it was typed")
     :card(player, :red) => "Red card for {who(player.side, player.shirt)}"
     :card(player, _) => {
-      color = if model.is_second_yellow(note) { "Second yellow" } else { "Yellow" }
+      color = if model.is_second_yellow(entry) { "Second yellow" } else { "Yellow" }
       "{color} card for {who(player.side, player.shirt)}"
     }
     :score(scoring) => match scoring.shirt {
@@ -91,21 +91,21 @@ fn title(model: Model, note: Note) -> Text {
   }
 }
 
-fn story(model: Model, note: Note) -> Text {
-  text = title(model, note)
-  if note.event is :whistle(_) { return text }
-  whistle = latest_whistle(as_of(model, note))
+fn story(model: Model, entry: ModelEntry) -> Text {
+  text = title(model, entry)
+  if entry.event is :whistle(_) { return text }
+  whistle = latest_whistle(as_of(model, entry))
   if whistle is some(:whistle(:full_time)) { return "Late entry: {text}" }
   late = if whistle is some(:whistle(:end_half)) { "Late entry: " } else { "" }
-  if note.event is :score(_) { return "{late}{text}" }
-  if note.event is :card(_, :red) or model.is_second_yellow(note) {
+  if entry.event is :score(_) { return "{late}{text}" }
+  if entry.event is :card(_, :red) or model.is_second_yellow(entry) {
     return "{late}{text}. Off for the rest of the match"
   }
 
   "{late}{text}. Off for {stamp(model.sin_bin_seconds)} of playing time"
 }
 
-fn carded_player(card: Note) -> Text {
+fn carded_player(card: ModelEntry) -> Text {
   :card(player, _) = card.event else panic("only a card has a return")
   who(player.side, player.shirt)
 }
@@ -118,14 +118,14 @@ type Transcript {
   last_number: Int = 0,
   ignores_undo: Bool = false,
   caught_up_to: Int = 0,
-  told: List<Note> = [],
-  back: List<Note> = [],
+  told: List<ModelEntry> = [],
+  back: List<ModelEntry> = [],
   margin: Int = 0,
   text: Text = "",
 }
 
 fn Transcript.points(self, side: Side) -> Int {
-  @told.sum(note => match note.event {
+  @told.sum(entry => match entry.event {
     :score(scoring) if scoring.side == side => Int(scoring.method.points)
     else => 0
   })
@@ -153,13 +153,13 @@ fn Transcript.catch_up(edit self, horizon: Int) {
   model = @model
   for second in @caught_up_to..=horizon {
     @caught_up_to = second
-    @settle_returns(Model { ..model, notes: @told, now: second })
-    for note in model.notes {
-      if note.second == second and not @told.has(note) {
-        @take_back_returns(as_of(model, note))
-        @told.push(note)
-        @write(as_of(model, note), story(model, note))
-        @settle_returns(Model { ..model, notes: @told, now: second })
+    @settle_returns(Model { ..model, entries: @told, now: second })
+    for entry in model.entries {
+      if entry.second == second and not @told.has(entry) {
+        @take_back_returns(as_of(model, entry))
+        @told.push(entry)
+        @write(as_of(model, entry), story(model, entry))
+        @settle_returns(Model { ..model, entries: @told, now: second })
       }
     }
   }
@@ -178,10 +178,10 @@ fn Transcript.take_back_returns(edit self, known: Model) {
 fn Transcript.settle_returns(edit self, known: Model) {
   @take_back_returns(known)
   served = known.returned_cards()
-  for card in known.notes.filter(card => served.has(card.number) and not @back.has(card)) {
+  for card in known.entries.filter(card => served.has(card.number) and not @back.has(card)) {
     @back.push(card)
     ended = end_of_sin_bin(known, card)
-    if known.notes.any(note => as_of(known, note).has_served(card)) {
+    if known.entries.any(entry => as_of(known, entry).has_served(card)) {
       news = "{carded_player(card)} came back from the sin bin ({clock_text(ended)})"
       @write(known, "Late entry: {news}")
     } else {
@@ -191,49 +191,51 @@ fn Transcript.settle_returns(edit self, known: Model) {
 }
 
 // The match at the second when a card had been served, before any whistle in that second.
-fn end_of_sin_bin(model: Model, card: Note) -> Model {
+fn end_of_sin_bin(model: Model, card: ModelEntry) -> Model {
   var then = Model { ..model, now: 0 }
   while not then.has_served(card) { then.now += 1 }
-  Model { ..then, notes: model.notes.filter(note => note.moment() < then.now) }
+  Model { ..then, entries: model.entries.filter(entry => entry.moment() < then.now) }
 }
 
 // Returns false if the undo is refused.
 fn Transcript.undo(edit self, number: Int) -> Bool {
   before = @model
-  index = before.notes.find_where(note => note.number == number) else return false
+  index = before.entries.find_where(entry => entry.number == number) else return false
   if not @model.undo(index) { return false }
-  wrong = @told.filter(note => not @model.notes.has(note))
+  wrong = @told.filter(entry => not @model.entries.has(entry))
   if wrong.is_empty() { return true }
 
-  @told.retain(note => not wrong.has(note))
+  @told.retain(entry => not wrong.has(entry))
   @back.retain(card => not wrong.has(card))
-  @correct("please disregard {wrong.map(note => cited(before, note)).join(" and ")}")
+  @correct("please disregard {wrong.map(entry => cited(before, entry)).join(" and ")}")
   true
 }
 
 // Returns false if the amendment is refused.
 fn Transcript.amend(edit self, number: Int, meant: Event) -> Bool {
   before = @model
-  index = before.notes.find_where(note => note.number == number) else return false
+  index = before.entries.find_where(entry => entry.number == number) else return false
   if not @model.amend(index, meant) { return false }
   model = @model
-  wrong = @told.filter(note => not model.notes.has(note))
+  wrong = @told.filter(entry => not model.entries.has(entry))
   if wrong.is_empty() { return true }
 
-  @told = model.notes.filter(note => @told.any(known => known.number == note.number))
+  @told = model.entries.filter(entry => @told.any(known => known.number == entry.number))
   served = at_second(model, model.now - @hold).returned_cards()
   @back.retain(card => not wrong.has(card) and served.has(card.number))
-  parts = wrong.map(note => match model.notes.first_where(other => other.number == note.number) {
-    some(right) => "{cited(before, note)} should read \"{title(model, right)}\""
-    none => "please disregard {cited(before, note)}"
-  })
+  parts = wrong.map(
+    entry => match model.entries.first_where(other => other.number == entry.number) {
+      some(right) => "{cited(before, entry)} should read \"{title(model, right)}\""
+      none => "please disregard {cited(before, entry)}"
+    }
+  )
 
   @correct(parts.join(", and "))
   true
 }
 
-fn cited(model: Model, note: Note) -> Text {
-  "\"{title(model, note)}\" ({clock_text(as_of(model, note))})"
+fn cited(model: Model, entry: ModelEntry) -> Text {
+  "\"{title(model, entry)}\" ({clock_text(as_of(model, entry))})"
 }
 
 fn Transcript.correct(edit self, words: Str) {
@@ -262,7 +264,7 @@ fn Transcript.type_line(edit self, edit rng: random.Rng) -> (Text, Bool) {
       ("U{number}", @undo(number))
     }
     8..=14 => {
-      standing = @model.notes.filter(note => note.event is not :whistle(_))
+      standing = @model.entries.filter(entry => entry.event is not :whistle(_))
       number = if standing.is_empty() or rng.below(4) == 0 {
         @last_number + 1 - rng.below(min(@last_number + 2, 4))
       } else {
@@ -292,7 +294,7 @@ fn Transcript.type_forgetful_line(edit self, edit rng: random.Rng) -> (Text, Boo
   early = @back.first_where(card => not @model.has_served(card))
   if early?.event is some(:card(carded, _)) and rng.below(3) > 0 {
     red = Event.card(carded, :red)
-    if @model.notes.last()?.event is some(:whistle(_)) { return @type_entry(red, ago: 0) }
+    if @model.entries.last()?.event is some(:whistle(_)) { return @type_entry(red, ago: 0) }
     return ("{@last_number}={keys_for(red)}", @amend(@last_number, red))
   }
 
@@ -309,7 +311,8 @@ fn Transcript.type_forgetful_line(edit self, edit rng: random.Rng) -> (Text, Boo
     0 => ("?", true)
     1..=2 => @type_undo()
     3 => {
-      number = @model.notes.last_where(note => note.event is :card(_, _))?.number else @last_number
+      number =
+        @model.entries.last_where(entry => entry.event is :card(_, _))?.number else @last_number
       ("U{number}", @undo(number))
     }
     4..=6 => ("{@last_number}={keys_for(event)}", @amend(@last_number, event))
@@ -322,14 +325,14 @@ fn Transcript.type_forgetful_line(edit self, edit rng: random.Rng) -> (Text, Boo
       }
 
       if whistle is :stop and rng.below(3) == 0 { return @type_entry(:whistle(:end_half), ago: 0) }
-      earliest = @model.notes.last_where(note => note.event is :whistle(_))?.moment() else 0
+      earliest = @model.entries.last_where(entry => entry.event is :whistle(_))?.moment() else 0
       @type_entry(:whistle(whistle), ago: rng.below(@model.now - earliest + 1))
     }
   }
 }
 
 fn Transcript.type_undo(edit self) -> (Text, Bool) {
-  if @model.notes.last() is some(latest) and not @ignores_undo { _ = @undo(latest.number) }
+  if @model.entries.last() is some(latest) and not @ignores_undo { _ = @undo(latest.number) }
   ("U", true)
 }
 
@@ -337,7 +340,7 @@ fn Transcript.type_entry(edit self, event: Event, ago: Int) -> (Text, Bool) {
   keys = if ago == 0 { keys_for(event) } else { "{keys_for(event)}-{ago}" }
   if not @model.allows(event, ago) { return (keys, false) }
   @last_number += 1
-  @model.notes.push(Note { number: @last_number, second: @model.now, event, ago })
+  @model.entries.push(ModelEntry { number: @last_number, second: @model.now, event, ago })
   (keys, true)
 }
 
