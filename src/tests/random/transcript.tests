@@ -3,13 +3,16 @@
 import random
 import unix
 import server/scenarios { HostProcess, run_command, start_command, wait }
-import ./clock { Whistle }
-import ./desk { Desk }
-import ./tests/faults { BrokenInput, SlowReader }
-import ./main
-import ./model { HoldSeconds, Model, ModelEntry, as_of, at_second }
-import ./scoresheet { Event, Player, Scoring }
-import ./setup { Draft, Kind, Method, Side }
+import ../../clock { Whistle }
+import ../../desk { Desk }
+import ../faults { BrokenInput, SlowReader }
+import ../../main
+import ./generators {
+  HoldSeconds, random_ago, random_amendment, random_event, score_of, seconds_since_whistle,
+}
+import ./model { Model, ModelEntry, as_of, at_second }
+import ../../scoresheet { Event, Player, Scoring }
+import ../../setup { Draft, Kind, Method, Side }
 
 const teams: List<Text> = ["Ba", "Nadi"]
 const players: List<Text> = ["Jone", "Meli", "Peni", "Semi", "Epeli", "Ratu"]
@@ -45,10 +48,6 @@ fn keys_for(event: Event) -> Text {
   }
 }
 
-fn latest_whistle(model: Model) -> Event? {
-  model.entries.last_where(entry => entry.event is :whistle(_))?.event
-}
-
 fn period(model: Model) -> Text {
   kick_offs = model.entries.count(entry => entry.event is :whistle(:kick_off))
   if kick_offs > 3 { return "Extra period {kick_offs - 2}" }
@@ -58,16 +57,16 @@ fn period(model: Model) -> Text {
 fn clock_text(model: Model) -> Text {
   start = model.entries.last_where(entry => entry.event is :whistle(:kick_off))
     else return "Before kick-off"
-  match latest_whistle(model) {
-    some(:whistle(:full_time)) => "Full time"
-    some(:whistle(:end_half)) => if period(model) == "1st half" { "Half-time" } else { "Break" }
+  match model.last_whistle() {
+    some(:full_time) => "Full time"
+    some(:end_half) => if period(model) == "1st half" { "Half-time" } else { "Break" }
     else => "{period(model)}, {stamp(model.seconds_played(start.moment(), model.now))}"
   }
 }
 
 fn follows_full_time(model: Model, entry: ModelEntry) -> Bool {
   earlier = Model { ..model, entries: model.entries.filter(other => other.number < entry.number) }
-  latest_whistle(earlier) is some(:whistle(:full_time))
+  earlier.last_whistle() is some(:full_time)
 }
 
 fn title(model: Model, entry: ModelEntry) -> Text {
@@ -94,9 +93,9 @@ fn title(model: Model, entry: ModelEntry) -> Text {
 fn story(model: Model, entry: ModelEntry) -> Text {
   text = title(model, entry)
   if entry.event is :whistle(_) { return text }
-  whistle = latest_whistle(as_of(model, entry))
-  if whistle is some(:whistle(:full_time)) { return "Late entry: {text}" }
-  late = if whistle is some(:whistle(:end_half)) { "Late entry: " } else { "" }
+  whistle = as_of(model, entry).last_whistle()
+  if whistle is some(:full_time) { return "Late entry: {text}" }
+  late = if whistle is some(:end_half) { "Late entry: " } else { "" }
   if entry.event is :score(_) { return "{late}{text}" }
   if entry.event is :card(_, :red) or model.is_second_yellow(entry) {
     return "{late}{text}. Off for the rest of the match"
@@ -134,7 +133,7 @@ fn Transcript.points(self, side: Side) -> Int {
 fn Transcript.write(edit self, when: Model, news: Str) {
   (home, away) = (@points(:home), @points(:away))
   ahead = if home > away { "Ba" } else { "Nadi" }
-  lead = if latest_whistle(when) is some(:whistle(:full_time)) {
+  lead = if when.last_whistle() is some(:full_time) {
     if home == away { " It's a draw." } else { " {ahead} win." }
   } else if (home - away).sign() == @margin.sign() {
     ""
@@ -240,11 +239,7 @@ fn cited(model: Model, entry: ModelEntry) -> Text {
 
 fn Transcript.correct(edit self, words: Str) {
   when = at_second(@model, @model.now - @hold)
-  stopped = if latest_whistle(when) is some(:whistle(:stop)) {
-    ". The clock is stopped"
-  } else {
-    ""
-  }
+  stopped = if when.last_whistle() is some(:stop) { ". The clock is stopped" } else { "" }
 
   @write(when, "CORRECTION: {words}{stopped}")
 }
@@ -271,18 +266,18 @@ fn Transcript.type_line(edit self, edit rng: random.Rng) -> (Text, Bool) {
         standing[rng.below(standing.size)].number
       }
 
-      meant = @model.random_amendment(edit rng)
+      meant = random_amendment(@model, edit rng)
       ("{number}={keys_for(meant)}", @amend(number, meant))
     }
     else => {
-      is_idle = latest_whistle(@model) is none | some(:whistle(:end_half))
+      is_idle = @model.last_whistle() is none | some(:end_half)
       event = if is_idle and rng.below(2) == 0 {
         :whistle(:kick_off)
       } else {
-        @model.random_event(edit rng)
+        random_event(@model, edit rng)
       }
 
-      @type_entry(event, @model.random_ago(event, edit rng))
+      @type_entry(event, random_ago(@model, event, edit rng))
     }
   }
 }
@@ -299,12 +294,11 @@ fn Transcript.type_forgetful_line(edit self, edit rng: random.Rng) -> (Text, Boo
   }
 
   player = Player { side: :home, shirt: u32(rng.below(2)) }
-  (kind, points) = [(Kind.convertible, 5), (Kind.conversion, 2)][rng.below(2)]
-  method = Method { kind, points: u32(points), name: kind.name }
+  kind = [Kind.convertible, Kind.conversion][rng.below(2)]
   event: Event = match rng.below(8) {
     0..=2 => :card(player, :yellow)
     3 => :card(player, :red)
-    else => :score(Scoring { side: :home, shirt: u32(rng.below(3)), method })
+    else => score_of(kind, :home, u32(rng.below(3)))
   }
 
   match rng.below(16) {
@@ -318,15 +312,14 @@ fn Transcript.type_forgetful_line(edit self, edit rng: random.Rng) -> (Text, Boo
     4..=6 => ("{@last_number}={keys_for(event)}", @amend(@last_number, event))
     7..=11 => @type_entry(event, ago: 0)
     else => {
-      whistle: Whistle = match latest_whistle(@model) {
-        none | some(:whistle(:end_half)) => :kick_off
-        some(:whistle(:stop)) => :restart
+      whistle: Whistle = match @model.last_whistle() {
+        none | some(:end_half) => :kick_off
+        some(:stop) => :restart
         else => :stop
       }
 
       if whistle is :stop and rng.below(3) == 0 { return @type_entry(:whistle(:end_half), ago: 0) }
-      earliest = @model.entries.last_where(entry => entry.event is :whistle(_))?.moment() else 0
-      @type_entry(:whistle(whistle), ago: rng.below(@model.now - earliest + 1))
+      @type_entry(:whistle(whistle), ago: rng.below(seconds_since_whistle(@model) + 1))
     }
   }
 }
