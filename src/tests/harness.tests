@@ -2,7 +2,7 @@
 import server/scenarios { CommandResult, HostProcess, run_command, wait }
 import ../main
 import ../samples { sample_text }
-import ./faults { SlowReader }
+import ./faults { BrokenInput, SlowReader }
 
 pub const kick_off = "[1st half, 0:00] 1st half kicks off. Namatakula 0, Votua 0.\n"
 
@@ -18,6 +18,15 @@ pub fn with_sample(scene: fn()) { with_match(sample_text(), scene) }
 pub fn with_slow_reader(text: Str, delay: Duration, scene: fn()) {
   scenarios.run(
     () => with Stdout = SlowReader { delay } { main.main() },
+    autostart: false,
+    files: [("match", text)],
+    scene,
+  )
+}
+
+pub fn with_broken_input(text: Str, scene: fn()) {
+  scenarios.run(
+    () => with Stdin = BrokenInput {} { main.main() },
     autostart: false,
     files: [("match", text)],
     scene,
