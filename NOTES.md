@@ -26,7 +26,7 @@ None.
 These are the rules that neither SPEC.md nor README.md gives.
 
 ### Keys and files
-- Keys may be in either case. Blank lines, and lines that start with #, are skipped.
+- Keys may be in either case. A typed line that's blank or starts with # is skipped.
 - Spaces may surround the `-` of a late key, and `-0` is the plain key. H and F take no number, not even 0.
 - A shirt number that isn't in the squad is refused.
 - No team can have the letter U, and no scoring code can be Y or R.
@@ -59,8 +59,7 @@ These are the rules that neither SPEC.md nor README.md gives.
 - A whistle (K, S, G, H or F) can be undone only while it's the latest entry. The clock is then as if it
   had never been typed, so undoing the H that reopened a match puts it back at full time.
 - A second yellow card has to be undone before the first can be.
-- A plain U straight after a refused line undoes nothing, since it's probably meant for the typo. A `?`
-  in a replay counts as a refused line if its time is refused.
+- In a replay, a `?` that's refused for its time counts as a refused line, so a plain U then undoes nothing.
 - An amendment gets no number, and doesn't restart the entry's wait. One that changes nothing is accepted,
   and publishes nothing.
 - An amended try keeps its conversion, made or missed, while it's a try by the same team. The conversion

@@ -12,6 +12,31 @@ test "the example match replays" with scenarios {
   })
 }
 
+const readme: Str = embed "../../README.md"
+
+// The indented lines that follow the line with this ending, without their indent.
+fn readme_block(after: Str) -> List<Text> {
+  lines = readme.lines()
+  start = lines.find_where(line => line.ends_with(after)) else panic("README.md has this line")
+  var block = List<Text>()
+  for line in lines[start + 1..] {
+    if line.strip_prefix("    ") is some(text) {
+      block.push(text)
+    } else if not block.is_empty() {
+      break
+    }
+  }
+
+  block
+}
+
+test "README.md's example runs as shown" with scenarios {
+  check_replay(
+    keys: readme_block(after: "<<END").filter(line => line != "END").join("\n"),
+    updates: readme_block(after: "never hear of the slip:").join("\n"),
+  )
+}
+
 test "a replay refuses a line whose time is missing or goes back" with scenarios {
   result = replay("""
     1:00\tK
