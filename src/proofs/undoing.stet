@@ -25,7 +25,6 @@ proof fn undo_keeps_clocks(entries: [Entry], undone: Int) {
   } by {
     undo_keeps_playing_time(entries, undone, entry.number, entry.happened_at)
     undo_keeps_in_play(entries, undone, entry.number)
-    undo_keeps_in_play(entries, undone, entry.number - 1)
     undo_keeps_over(entries, undone, entry.number)
   }
 
@@ -34,15 +33,11 @@ proof fn undo_keeps_clocks(entries: [Entry], undone: Int) {
       playing_time(kept, entry.number, card.typed_at)
         == playing_time(entries, entry.number, card.typed_at)
     }
-  } by {
-    undo_keeps_playing_time(entries, undone, entry.number, card.typed_at)
   }
 
   claim every entry in kept {
     kept.count(other => is_kick_off_by(other, entry.number))
       == entries.count(other => is_kick_off_by(other, entry.number))
-  } by {
-    undo_keeps_half(entries, undone, entry.number)
   }
 
   claim every end in kept {
@@ -102,15 +97,4 @@ proof fn undo_keeps_kick_offs(entries: [Entry], undone: Int, from: Int, to: Int)
 
   claim is_blown_between(with_undo(entries, undone), :kick_off, from, to)
     == is_blown_between(entries, :kick_off, from, to)
-}
-
-proof fn undo_keeps_half(entries: [Entry], undone: Int, number: Int) {
-  require every entry in entries {
-    if entry.falls_with(undone) { not is_kick_off_by(entry, number) }
-  }
-
-  claim with_undo(entries, undone).count(entry => is_kick_off_by(entry, number))
-    == entries.count(entry => is_kick_off_by(entry, number))
-
-  if entries.size > 0 { undo_keeps_half(entries[..entries.size - 1], undone, number) }
 }
