@@ -292,34 +292,41 @@ pub fn Feed.next_update(edit self) -> Update? {
 
 // Chooses what followers hear next, and notes that they have heard it.
 fn Feed.take_next_news(edit self) -> (MatchClock, News)? {
-  var clock = @clock_for_followers()
+  clock = @clock_for_followers()
 
-  // A return that's due comes first, since the sin bin ended before the next entry was typed.
+  // What's untrue is put right first. If an undo or a late S has set the clock back, each return
+  // that's now early is taken back. This also spares each of those corrections the slower search
+  // below.
+  if @withdraw_return_after(clock) is some(news) { return (clock, news) }
+
+  // A return that's due comes before the next entry, since the sin bin ended before that was typed.
   if @next_return() is some(sin_bin) and sin_bin.ends <= clock.played {
     @announced_returns.push(sin_bin)
     return @news_of_return(sin_bin, clock)
   }
 
-  // Only a late S has an earlier clock than the feed's. It sets the clock back before its own line.
-  ready = @next_ready_entry()
-  if ready is some(stop) and stop.clock.played < clock.played {
+  entry = try @next_ready_entry()
+
+  // Only a late S has an earlier clock than the feed's. It sets the clock back only now, so that it
+  // holds up no return that came due while it waited. Its first correction is made here, and any
+  // others above.
+  if entry.clock.played < clock.played {
     // An S never ends or reopens the match, so its clock suits what followers have.
-    prove is_over(@sheet.entries, stop.number) == is_over(@sheet.entries, @published)
-    @set_back_by = stop.number
-    clock = stop.clock
+    prove is_over(@sheet.entries, entry.number) == is_over(@sheet.entries, @published)
+    @set_back_by = entry.number
+    if @withdraw_return_after(entry.clock) is some(news) { return (entry.clock, news) }
   }
 
-  // That S, or the undo of a whistle, may have made a return early. It's taken back before any
-  // entry, so that followers never get one while they believe in a return with a later clock.
-  if @announced_returns.first_where(sin_bin => sin_bin.ends > clock.played) is some(early) {
-    @announced_returns.retain(other => other != early)
-    return (clock, :return_withdrawn(early))
-  }
-
-  entry = try ready
   proof next_entry_keeps_sin_bins(@sheet, @published, entry)
   @published = entry.number
   (entry.clock, :happened(entry))
+}
+
+// Takes back a return that has been announced, and that this clock hasn't reached.
+fn Feed.withdraw_return_after(edit self, clock: MatchClock) -> News? {
+  early = try @announced_returns.first_where(sin_bin => sin_bin.ends > clock.played)
+  @announced_returns.retain(other => other != early)
+  :return_withdrawn(early)
 }
 
 // A return has the clock at which the sin bin ended. If followers already have an entry from then
